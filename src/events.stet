@@ -1,0 +1,85 @@
+// The lines of a modem event log. Each is TIME NODE MODEM BONDED/PROVISIONED EVENT, as in
+//
+//     2027-01-06T08:15:00Z N12 00:1a:2b:3c:4d:5e 30/32 lost 17,18
+import time
+
+// A modem's MAC address. It's a number, so that two spellings can't count as two modems.
+pub type Mac = Int where 0 <= it < 1 << 48
+
+// A node's name, which is one word that's safe to print.
+pub type Node = Text where is_node_name(it)
+
+pub type Count = Int where it >= 0
+pub type Channel = Int where it >= 0
+
+// What happened to the modem's channels. A `status` line gives only the counts.
+pub type Change = status | lost(List<Channel>) | restored(List<Channel>)
+
+// One line of a log. The counts are those after the change.
+pub data Event {
+  at: Moment,
+  node: Node,
+  mac: Mac,
+  bonded: Count,
+  provisioned: Count,
+  change: Change,
+}
+
+pub table LineProblem | message: Str {
+  not_utf8            | "the line isn't UTF-8"
+  bad_layout          | "expected TIME NODE MODEM BONDED/PROVISIONED EVENT"
+  bad_time            | "expected a time such as 2027-01-06T08:15:00Z"
+  bad_node            | "the node's name has a character that can't be printed"
+  bad_mac             | "expected a MAC address such as 00:1a:2b:3c:4d:5e"
+  bad_counts          | "expected channel counts such as 30/32"
+  bad_change          | "expected an event such as status, lost 17,18 or restored 17"
+}
+
+pub fn is_node_name(name: Str) -> Bool {
+  not name.is_empty() and name.chars.all(c => not c.is_space() and not c.is_unsafe_to_print())
+}
+
+// Returns none for a blank line or a comment.
+pub fn parse_event(line: [u8]) -> Event? {
+  if line.trim().is_empty() or line.trim().starts_with("#") { return none }
+  text = line.utf8() else fail LineProblem.not_utf8
+  words = text.words().list()
+  [at, node, mac, counts, _, ..] = words else fail LineProblem.bad_layout
+  (bonded, some(provisioned)) = counts.cut('/') else fail LineProblem.bad_counts
+  Event {
+    at: time.parse(at) else fail LineProblem.bad_time,
+    node: Node.of(node) else fail LineProblem.bad_node,
+    mac: parse_mac(mac) else fail LineProblem.bad_mac,
+    bonded: parse_number(bonded) else fail LineProblem.bad_counts,
+    provisioned: parse_number(provisioned) else fail LineProblem.bad_counts,
+    change: parse_change(words[4..]) else fail LineProblem.bad_change,
+  }
+}
+
+fn parse_number(digits: Str) -> Count? { Count.of(try digits.parse_digits(10)) }
+
+fn parse_change(words: [Str]) -> Change? {
+  match words {
+    ["status"] => :status
+    ["lost", channels] => :lost(try parse_channels(channels))
+    ["restored", channels] => :restored(try parse_channels(channels))
+    else => none
+  }
+}
+
+fn parse_channels(text: Str) -> List<Channel>? {
+  var channels = List<Channel>()
+  for digits in text.split(',') { channels.push(try parse_number(digits)) }
+  channels
+}
+
+// Reads twelve hexadecimal digits, however they're grouped by colons, hyphens or dots.
+fn parse_mac(text: Str) -> Mac? {
+  digits = text.bytes.filter(byte => byte is not ':' | '-' | '.')
+  if digits.size != 12 { return none }
+  Mac.of(try digits.parse_digits(16))
+}
+
+pub fn format_mac(mac: Mac) -> Text {
+  [40, 32, 24, 16, 8, 0].map(shift => ((mac >> shift) & 0xff).hex(2)).join(":")
+}
