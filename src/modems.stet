@@ -1,0 +1,73 @@
+// Works out each modem's last known state from the events in the logs.
+import ./events { Channel, Event, Mac }
+
+pub type Service = full | reduced | offline
+
+pub fn service_after(event: Event) -> Service {
+  if event.bonded == 0 { return :offline }
+  if event.bonded < event.provisioned { :reduced } else { :full }
+}
+
+pub data Modem {
+  // The latest event, which gives the modem's node and its counts.
+  last: Event,
+  // When the modem's current service began. If the logs don't show it beginning, this is the time
+  // of the modem's first event, and `is_start_logged` is false.
+  since: Moment,
+  is_start_logged: Bool,
+  // The channels that were lost, and not restored, since the modem last had full bonding.
+  lost: Set<Channel>,
+}
+
+// Returns every modem that the events name. The events may come in any order. Of two for the same
+// modem at the same time, the later in the list counts as the later event.
+pub fn replay(take events: List<Event>) -> Map<Mac, Modem> {
+  // No modem is left out, and none has an event that's later than the one that decides its state.
+  claim every event in old events {
+    result.get(event.mac) is some(modem) and event.at <= modem.last.at
+  }
+
+  // A modem's state comes from one of its own events.
+  claim every mac, modem in result { modem.last.mac == mac and (old events).has(modem.last) }
+
+  events.sort_by_int(event => event.at.micros())
+  var modems = Map<Mac, Modem>()
+  for event in events {
+    if edit modems.get(event.mac) is some(modem) {
+      modem.apply(event)
+    } else {
+      modems[event.mac] = first_seen(event)
+    }
+  }
+
+  modems
+}
+
+fn first_seen(event: Event) -> Modem {
+  var modem = Modem { last: event, since: event.at, is_start_logged: false, lost: Set() }
+  modem.track_channels(event)
+
+  // If this event lost every channel that's missing, the modem had full bonding until then.
+  modem.is_start_logged = modem.lost.size >= event.provisioned - event.bonded
+  modem
+}
+
+fn Modem.apply(edit self, event: Event) {
+  if service_after(event) != service_after(@last) {
+    @since = event.at
+    @is_start_logged = true
+  }
+
+  @last = event
+  @track_channels(event)
+}
+
+fn Modem.track_channels(edit self, event: Event) {
+  match event.change {
+    :status => {}
+    :lost(channels) => @lost.extend(channels)
+    :restored(channels) => for channel in channels { _ = @lost.swap_remove(channel) }
+  }
+
+  if service_after(event) is :full { @lost.clear() }
+}
