@@ -1,0 +1,50 @@
+// Sorts the modems into their nodes, and decides which of them are listed.
+import ./events { Node }
+import ./modems { Modem, service_after }
+
+pub data NodeReport {
+  // The modems to list.
+  reduced: List<Modem> = [],
+  offline_count: Size = 0,
+  // All of the node's modems that are in the logs, whatever their service.
+  modem_count: Size = 0,
+}
+
+// Returns a report for each node that has a modem. A modem is on the node of its latest event.
+pub fn report_by_node(modems: [Modem]) -> Map<Node, NodeReport> {
+  claim every node: Node { is_report_on(report_on(result, node), node, modems) }
+
+  var reports = Map<Node, NodeReport>()
+  for index, modem in modems {
+    invariant every node: Node {
+      is_report_on(report_on(reports, node), node, modems[..index])
+    }
+
+    edit report = reports.get_or_insert(modem.last.node, NodeReport {})
+    report.modem_count += 1
+    match service_after(modem.last) {
+      :reduced => report.reduced.push(modem)
+      :offline => report.offline_count += 1
+      :full => {}
+    }
+  }
+
+  reports
+}
+
+pub fn report_on(reports: Map<Node, NodeReport>, node: Node) -> NodeReport {
+  reports.get(node) else NodeReport {}  // The logs have no modem on this node.
+}
+
+// These are SPEC.md's rules in its own terms, so they don't call `service_after`.
+spec fn is_report_on(report: NodeReport, node: Str, modems: [Modem]) -> Bool {
+  identical(
+    report.reduced,
+    modems.filter(
+      modem => modem.last.node == node and 0 < modem.last.bonded < modem.last.provisioned
+    ),
+  )
+    and report.offline_count
+      == modems.count(modem => modem.last.node == node and modem.last.bonded == 0)
+    and report.modem_count == modems.count(modem => modem.last.node == node)
+}
