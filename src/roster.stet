@@ -1,0 +1,82 @@
+// The roster, which says who looks after each node.
+import csv
+import smtp
+import ./events { Event, Node }
+
+// One row of the roster.
+pub data Assignment { node: Node, address: smtp.Address }
+
+pub data Technician { address: smtp.Address, nodes: Set<Node> }
+
+pub data RosterError { message: Text }
+
+// Reads CSV that has the columns `node` and `email`. Any mistake refuses the whole roster, since a
+// skipped row would quietly leave a node out of someone's digest.
+pub fn parse_roster(text: Str) -> List<Assignment> {
+  read_rows(text) catch csv.ParseError(e) { fail RosterError { message: "{e}" } }
+}
+
+fn read_rows(text: Str) -> List<Assignment> {
+  var rows = csv.named_reader(text, ','), assignments = List<Assignment>()
+  rows.rename_columns(name => name.trim().lower_ascii())
+  (some(node_at), some(email_at)) = (rows.names.find("node"), rows.names.find("email"))
+    else fail RosterError { message: "the first line has to name the columns node and email" }
+
+  while rows.next() {
+    if rows.row.all(cell => cell.is_blank()) { continue }
+    node = Node.of(rows.row[node_at].trim())
+      else fail RosterError { message: "line {rows.line}: expected a node's name, as one word" }
+    address = smtp.Address.parse(rows.row[email_at].trim())
+      else fail RosterError { message: "line {rows.line}: expected one email address" }
+    assignments.push(Assignment { node, address })
+  }
+
+  assignments
+}
+
+// Addresses that differ only in case belong to one technician, who must get only one mail.
+pub fn identity(address: smtp.Address) -> Text { address.as_str().lower_ascii() }
+
+// Returns the technicians by their `identity`, in the order that the roster first names them.
+pub fn technicians_of(assignments: [Assignment]) -> Map<Text, Technician> {
+  claim every id, technician in result { id == identity(technician.address) }
+
+  // A technician has the nodes that the roster gives them, and no others.
+  claim every row in assignments {
+    result.get(identity(row.address)) is some(technician) and technician.nodes.has(row.node)
+  }
+
+  claim every id, technician in result {
+    every node in technician.nodes {
+      assignments.any(row => row.node == node and identity(row.address) == id)
+    }
+  }
+
+  var technicians = Map<Text, Technician>()
+  for row in assignments {
+    edit technician = technicians.get_or_insert(identity(row.address), Technician {
+      address: row.address,
+      nodes: Set(),
+    })
+
+    technician.nodes.add(row.node)
+  }
+
+  technicians
+}
+
+// Returns the nodes that any event names and the roster doesn't.
+pub fn unrostered_nodes(events: [Event], assignments: [Assignment]) -> Set<Node> {
+  claim every node: Node {
+    result.has(node)
+      == (events.any(event => event.node == node) and not assignments.any(row => row.node == node))
+  }
+
+  rostered = Set.of(assignments.map(row => row.node))
+  var unrostered = Set<Node>()
+  for event in events {
+    if not rostered.has(event.node) { unrostered.add(event.node) }
+  }
+
+  unrostered
+}
