@@ -1,0 +1,52 @@
+import ./digests { plan_digests }
+import ./modems as states
+import ./nodes { report_by_node }
+import ./roster { parse_roster }
+import ./samples { at, events_of }
+
+fn mail_for(lines: [Str], skipped_lines: Size = 0) -> smtp.Mail {
+  roster = parse_roster("node,email\nN1,ann@x.example\nN2,ann@x.example\n")
+  digests = plan_digests(roster, report_by_node(states.replay(events_of(lines)).values()))
+  sender = smtp.Address.parse("noc@x.example") else panic("that's an address")
+  to_mail(digests[0], Context { sender, now: at("23:00"), skipped_lines })
+}
+
+fn modem_after(line: Str) -> Modem { states.replay(events_of([line])).values()[0] }
+
+test "a digest lists the longest reduced first, and then goes by MAC address" {
+  mail = mail_for([
+    "22:30 N1 b 7/8 lost 4",
+    "22:30 N1 a 6/8 lost 10,9",
+    "07:55 N1 c 7/8 status",
+    "08:00 N1 d 0/8 status",
+    "08:00 N1 e 8/8 status",
+  ])
+  expect mail.subject == "Partial service 2027-01-06: 3 modems on reduced bonding"
+  expect mail.text == """
+    Modems on reduced bonding at 2027-01-06 23:00 UTC
+
+    Node N1: 3 reduced, 1 offline, of 5 modems in the logs
+      00:00:00:00:00:0c  7/8  for at least 15h 05m  lost 1 unnamed channel
+      00:00:00:00:00:0a  6/8  for 30m  lost 9, 10
+      00:00:00:00:00:0b  7/8  for 30m  lost 4
+
+    Node N2: no modems in the logs
+
+    """
+}
+
+test "a digest says when log lines were skipped" {
+  expect mail_for([], skipped_lines: 2).text.lines()[1]
+    == "This may be incomplete, because 2 log lines couldn't be read."
+}
+
+test "durations are rounded down, and are never negative" {
+  modem = modem_after("08:00 N1 a 7/8 lost 1")
+  expect [0s, 59s, 3599s, 1h, 49h, -1s].map(later => how_long(modem, at("08:00") + later))
+    == ["0m", "0m", "59m", "1h 00m", "49h 00m", "an unknown time"]
+}
+
+test "channels that don't match the counts aren't passed off as exact" {
+  expect lost_channels(modem_after("08:00 N1 a 5/8 lost 7")) == "7 and 2 unnamed channels"
+  expect lost_channels(modem_after("08:00 N1 a 7/8 lost 2,3")) == "1 of 2, 3"
+}
