@@ -1,0 +1,49 @@
+// Reads the roster and the logs from their files.
+import cli
+import io
+import system
+import ./events { Event, LineProblem, parse_event }
+import ./roster { Assignment, RosterError, parse_roster }
+
+pub data InputError { message: Text }
+pub data Logs { events: List<Event> = [], skipped_lines: Size = 0 }
+
+pub fn read_roster(file: cli.File) -> List<Assignment> {
+  parse_roster(io.read_text(file.path())) catch e {
+    message = match e {
+      io.Error(reason) => "{reason.unquoted()}"
+      RosterError(mistake) => "{file.text()}: {mistake.message}"
+    }
+
+    fail InputError { message }
+  }
+}
+
+// A damaged line is reported and skipped, so that it doesn't cost everyone their digest.
+pub fn read_logs(files: [cli.File]) -> Logs {
+  var logs = Logs {}
+  for file in files {
+    logs.add_file(file) catch e { fail InputError { message: "{e.unquoted()}" } }
+  }
+
+  // These must be the wrong files, and digests made from them would say that all is well.
+  if logs.events.is_empty() and logs.skipped_lines > 0 {
+    fail InputError { message: "no line of the logs could be read" }
+  }
+
+  logs
+}
+
+fn Logs.add_file(edit self, file: cli.File) {
+  var line_number = 0
+  io.reader(file.path()).each_line(line => {
+    line_number += 1
+    parsed = parse_event(line) catch LineProblem(problem) {
+      Log.line(system.unquoted_line("{file.text()}:{line_number}: skipped: {problem.message}"))
+      @skipped_lines += 1
+      return
+    }
+
+    if parsed is some(event) { @events.push(event) }
+  })
+}
