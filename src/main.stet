@@ -9,16 +9,20 @@ import ./inputs { InputError, Logs, read_logs, read_roster }
 import ./mailbox { may_replace, save_mailbox }
 import ./modems { replay }
 import ./nodes { report_by_node }
+import ./relay { deliver, open_relay }
 import ./roster { Assignment, unrostered_nodes }
 import ./wording { Context, to_mail }
 
 // Mails each field technician a digest of the modems on their nodes that have reduced bonding.
+// It sends through the relay whose HOST:PORT is in the variable SMTP. If the relay needs a login,
+// set SMTP_LOGIN to USER:PASSWORD@HOST.
 data Options {
-  logs: LogFiles,     // the modem event logs
-  roster: cli.File,   // CSV with the columns node and email
-  sender: Text,       // the address that the digests come from
-  dry_run: cli.File,  // write the digests to this mailbox file, and mail nobody
-  now: Moment?,       // measure durations up to this time, and not the time of the run
+  logs: LogFiles,      // the modem event logs
+  roster: cli.File,    // CSV with the columns node and email
+  sender: Text,        // the address that the digests come from
+  dry_run: cli.File?,  // write the digests to this mailbox file, and mail nobody
+  now: Moment?,        // measure durations up to this time, and not the time of the run
+  no_tls: Bool,        // send without TLS, to a relay on this machine
 }
 
 type LogFiles = List<cli.File> where it.size > 0
@@ -49,6 +53,8 @@ fn main() -> u8 {
 }
 
 fn run(options: Options) -> Outcome {
+  claim if options.dry_run is not none { deliver never called }
+
   sender = smtp.Address.parse(options.sender)
     else fail InputError { message: "--from has to be an email address" }
   assignments = read_roster(options.roster)
@@ -60,7 +66,13 @@ fn run(options: Options) -> Outcome {
 
   reports = report_by_node(replay(take logs.events).values())
   mails = plan_digests(assignments, reports).map(digest => to_mail(digest, context))
-  if not write_dry_run(options.dry_run, mails) { return :not_all_delivered }
+  is_delivered = if options.dry_run is some(file) {
+    write_dry_run(file, mails)
+  } else {
+    send_all(mails, options.no_tls)
+  }
+
+  if not is_delivered { return :not_all_delivered }
   if warnings.is_empty() { :delivered } else { :delivered_with_warnings }
 }
 
@@ -97,5 +109,32 @@ fn write_dry_run(file: cli.File, mails: [smtp.Mail]) -> Bool {
   Console.print("wrote {mails.size.with_noun("digest", "digests")} to {file.text()}")
   true
 }
+
+// Returns whether the relay accepted every mail. Each result is printed as it comes, so that the
+// engineer knows who has been mailed even if the run is interrupted.
+fn send_all(mails: [smtp.Mail], no_tls: Bool) -> Bool {
+  relay = open_relay(no_tls) catch e { fail InputError { message: "{e}" } }
+  var sent = 0
+  for index, message in mails {
+    to = recipient(message)
+    match deliver(relay, message) {
+      :sent => {
+        Console.print("sent to {to}")
+        sent += 1
+      }
+      :not_sent(reason) => warn("not sent to {to}: {reason}")
+      :unknown(reason) => warn("may or may not have been sent to {to}: {reason}")
+      :relay_failed(reason) => {
+        // Trying the rest could take hours, and a wrong password could lock the account.
+        for unsent in mails[index..] { warn("not sent to {recipient(unsent)}: {reason}") }
+        break
+      }
+    }
+  }
+
+  sent == mails.size
+}
+
+fn recipient(message: smtp.Mail) -> Str { message.to[0].address.as_str() }
 
 fn warn(message: Str) { Log.line("partial-digest: {system.unquoted_line(message)}") }

@@ -1,6 +1,9 @@
 // These tests run the real main on a simulated machine.
 import extra/mbox
-import server/scenarios { CommandResult, read_file, read_file_bytes, run_command, write_file }
+import server/scenarios {
+  Checkpoint, CommandResult, checkpoint, mail_relay_address, set_certificate_problem, set_peer,
+  wait, read_file, read_file_bytes, run_command, write_file,
+}
 import ./samples { log_line }
 
 const roster_text = "node,email\nN1,ann@x.example\nN2,bo@x.example\nN3,Ann@x.example\n"
@@ -17,7 +20,8 @@ fn with_tool(scene: fn()) {
     "12:00 N2 c 4/4 restored 4",
   ])
   files: [(Str, [u8])] = [("roster.csv", roster_text), ("day.log", log)]
-  scenarios.run(main, autostart: false, files: files, scene)
+  settings: [Str] = ["SMTP={mail_relay_address("relay")}"]
+  scenarios.run(main, autostart: false, settings: settings, files: files, scene)
 }
 
 const anns_digest = """
@@ -148,6 +152,69 @@ test "a mailbox that can't be written is a failure" with scenarios {
     expect run_command("{usual} --dry-run gone/out.mbox day.log") == CommandResult {
       exit_code: 3,
       stderr: "partial-digest: the mailbox wasn't written: gone/out.mbox: no such file or folder\n",
+    }
+  })
+}
+
+fn send() -> CommandResult { run_command("{usual} day.log") }
+
+fn bodies_for(since: Checkpoint, address: Str) -> List<Text> {
+  since.outgoing_calls("MAIL {address}").map(call => call.body.replace("\r\n", "\n"))
+}
+
+test "a run mails each technician their digest, and a dry run mails nobody" with scenarios {
+  with_tool(() => {
+    since = checkpoint()
+    expect dry_run("day.log").exit_code == 0
+    expect since.outgoing_calls("").is_empty()
+
+    expect send() == CommandResult { stdout: "sent to ann@x.example\nsent to bo@x.example\n" }
+    expect since.outgoing_calls("").size == 2
+    expect bodies_for(since, "ann@x.example") == [anns_digest]
+    expect bodies_for(since, "bo@x.example") == [bos_digest]
+  })
+}
+
+test "a relay that's down or can't be trusted gets nothing, and everyone is named" with scenarios {
+  with_tool(() => {
+    since = checkpoint()
+    if each(true, false) {
+      set_peer("relay", :down)
+    } else {
+      set_certificate_problem("relay", :wrong_host)
+    }
+
+    result = send()
+    expect result.exit_code == 3 and result.stdout == ""
+    expect result.stderr.lines().map(line => "{line.split(':').get(1) else ""}")
+      == [" not sent to ann@x.example", " not sent to bo@x.example"]
+    expect since.outgoing_calls("").is_empty()
+  })
+}
+
+test "a mail that the relay doesn't confirm isn't sent again" with scenarios {
+  with_tool(() => {
+    since = checkpoint()
+    set_peer("relay", each(:drop, :stall))
+    result = send()
+    expect result.exit_code == 3 and result.stdout == ""
+    expect result.stderr.count("may or may not have been sent") == 2
+    expect bodies_for(since, "ann@x.example").size == 1
+    expect bodies_for(since, "bo@x.example").size == 1
+  })
+}
+
+test "whatever fails, nobody gets two mails, and a mail that's reported has arrived"
+    with scenarios {
+  with_tool(() => {
+    since = checkpoint()
+    result = simulate(() => send())
+    wait(1h)
+    for address in ["ann@x.example", "bo@x.example"] {
+      copies = bodies_for(since, address).size
+      expect copies <= 1
+      if result.exit_code == 0 or result.stdout.contains("sent to {address}") { expect copies == 1 }
+      if result.stderr.contains("not sent to {address}") { expect copies == 0 }
     }
   })
 }
