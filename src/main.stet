@@ -113,7 +113,7 @@ fn write_dry_run(file: cli.File, mails: [smtp.Mail]) -> Bool {
 // Returns whether the relay accepted every mail. Each result is printed as it comes, so that the
 // engineer knows who has been mailed even if the run is interrupted.
 fn send_all(mails: [smtp.Mail], no_tls: Bool) -> Bool {
-  relay = open_relay(no_tls) catch e { fail InputError { message: "{e}" } }
+  relay = open_relay(no_tls)
   var sent = 0
   for index, message in mails {
     to = recipient(message)

@@ -218,3 +218,21 @@ test "whatever fails, nobody gets two mails, and a mail that's reported has arri
     }
   })
 }
+
+test "settings that can't be used stop the run before any mail" with scenarios {
+  with_tool(() => {
+    since = checkpoint()
+    for relay in ["", "log", "relay.example"] {
+      expect run_command("SMTP={relay} {usual} day.log")
+        == refusal("set SMTP to the relay's HOST:PORT, or use --dry-run")
+    }
+
+    expect run_command("SMTP=relay.example:25 {usual} --no-tls day.log")
+      == refusal("--no-tls is only for a relay on this machine")
+    expect run_command("SMTP_LOGIN=a:b@localhost {usual} --no-tls day.log")
+      == refusal("--no-tls can't be used with SMTP_LOGIN")
+    expect run_command("SMTP_LOGIN=secret {usual} day.log")
+      == refusal("mail: SMTP_LOGIN has to be in the form user:password@HOST")
+    expect since.outgoing_calls("").is_empty()
+  })
+}

@@ -3,14 +3,34 @@ import backoff
 import settings
 import smtp
 import server/mail
+import ./inputs { InputError }
 
 // `unknown` means that the relay had the whole mail and didn't confirm it, so it may arrive.
 // `relay_failed` means that it wasn't sent, and that no other mail would fare any better.
 pub type Delivery = sent | not_sent(Text) | unknown(Text) | relay_failed(Text)
 
 pub fn open_relay(no_tls: Bool) -> mail.Relay {
-  relay = if no_tls { mail.relay_plain("SMTP") } else { mail.relay("SMTP") }
-  if settings.has("SMTP_LOGIN") { relay.with_login_from_env("SMTP_LOGIN") } else { relay }
+  // This also refuses SMTP=log, under which the library would drop each mail and call it accepted.
+  _ = (settings.peer("SMTP") catch _ { none })
+    else fail InputError { message: "set SMTP to the relay's HOST:PORT, or use --dry-run" }
+
+  has_login = settings.has("SMTP_LOGIN")
+  if no_tls {
+    if has_login {
+      fail InputError { message: "--no-tls can't be used with SMTP_LOGIN" }
+    }
+
+    return mail.relay_plain("SMTP") catch _ {
+      fail InputError { message: "--no-tls is only for a relay on this machine" }
+    }
+  }
+
+  {
+    relay = mail.relay("SMTP")
+    if has_login { relay.with_login_from_env("SMTP_LOGIN") } else { relay }
+  } catch e {
+    fail InputError { message: "{e}" }
+  }
 }
 
 pub fn deliver(relay: mail.Relay, message: smtp.Mail) -> Delivery {
@@ -40,9 +60,15 @@ fn given_up(receipt: mail.Receipt) -> Delivery {
 
 fn reason(receipt: mail.Receipt) -> Text {
   if receipt.connect_error is some(error) { return "{error}" }
-  if receipt.code != 0 {
+  if receipt.stage is :sign_in { return "signing in to the relay failed" }
+  if receipt.code >= 400 {
     return "the relay said {receipt.code} {receipt.message}".trim()
   }
 
-  "the exchange with the relay ended at its {receipt.stage.name.replace("_", " ")} step"
+  // The relay answered our hello, but without offering what we need.
+  if receipt.stage is :hello and receipt.code == 250 {
+    return "the relay doesn't offer TLS, or a way to sign in"
+  }
+
+  "the exchange with the relay broke off at its {receipt.stage.name.replace("_", " ")} step"
 }
