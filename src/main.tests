@@ -4,6 +4,7 @@ import server/scenarios {
   Checkpoint, CommandResult, checkpoint, mail_relay_address, set_certificate_problem, set_peer,
   wait, read_file, read_file_bytes, run_command, write_file,
 }
+import ./model { Line, Row, expected_mails, expected_warnings }
 import ./samples { log_line }
 
 const roster_text = "node,email\nN1,ann@x.example\nN2,bo@x.example\nN3,Ann@x.example\n"
@@ -234,5 +235,20 @@ test "settings that can't be used stop the run before any mail" with scenarios {
     expect run_command("SMTP_LOGIN=secret {usual} day.log")
       == refusal("mail: SMTP_LOGIN has to be in the form user:password@HOST")
     expect since.outgoing_calls("").is_empty()
+  })
+}
+
+test "the digests and the warnings match a plain model" (lines: List<Line>, rows: List<Row>)
+    with scenarios {
+  with_tool(() => {
+    write_file("day.log", lines.map(line => line.written()).join(""))
+    write_file(
+      "roster.csv",
+      "node,email\n{rows.map(row => "N{row.node},{row.address()}\n").join("")}",
+    )
+    result = dry_run("day.log")
+    expect saved_mails() == expected_mails(lines, rows)
+    expect result.stderr == expected_warnings(lines, rows)
+    expect result.exit_code == if result.stderr.is_empty() { 0 } else { 1 }
   })
 }
