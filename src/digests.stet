@@ -11,9 +11,7 @@ pub data Digest { to: smtp.Address, sections: List<Section> }
 // always means that something went wrong.
 pub fn plan_digests(assignments: [Assignment], reports: Map<Node, NodeReport>) -> List<Digest> {
   // Nobody gets two.
-  claim every i in 0..result.size {
-    every j in 0..i { identity(result[j].to) != identity(result[i].to) }
-  }
+  claim has_distinct_recipients(result)
 
   // Nobody misses one of their nodes.
   claim every row in assignments {
@@ -33,6 +31,12 @@ pub fn plan_digests(assignments: [Assignment], reports: Map<Node, NodeReport>) -
   }
 
   technicians_of(assignments).map((_, technician) => digest_for(technician, reports))
+}
+
+pub spec fn has_distinct_recipients(digests: [Digest]) -> Bool {
+  every i in 0..digests.size {
+    every j in 0..i { identity(digests[j].to) != identity(digests[i].to) }
+  }
 }
 
 fn digest_for(technician: Technician, reports: Map<Node, NodeReport>) -> Digest {

@@ -4,13 +4,12 @@ import cli
 import io
 import smtp
 import system
-import ./digests { plan_digests }
+import ./digests { Digest, has_distinct_recipients, plan_digests }
 import ./inputs { InputError, Logs, read_logs, read_roster }
 import ./mailbox { may_replace, save_mailbox }
-import ./modems { replay }
-import ./nodes { report_by_node }
+import ./nodes { report_events }
 import ./relay { deliver, open_relay }
-import ./roster { Assignment, unrostered_nodes }
+import ./roster { Assignment, identity, unrostered_nodes }
 import ./wording { Context, to_mail }
 
 // Mails each field technician a digest of the modems on their nodes that have reduced bonding.
@@ -53,7 +52,9 @@ fn main() -> u8 {
 }
 
 fn run(options: Options) -> Outcome {
+  // A dry run mails nobody.
   claim if options.dry_run is not none { deliver never called }
+  claim never uses network except [deliver]
 
   sender = smtp.Address.parse(options.sender)
     else fail InputError { message: "--from has to be an email address" }
@@ -64,12 +65,12 @@ fn run(options: Options) -> Outcome {
   warnings = warnings_about(logs, assignments, context.now)
   for warning in warnings { warn(warning) }
 
-  reports = report_by_node(replay(take logs.events).values())
-  mails = plan_digests(assignments, reports).map(digest => to_mail(digest, context))
+  reports = report_events(take logs.events)
+  digests = plan_digests(assignments, reports)
   is_delivered = if options.dry_run is some(file) {
-    write_dry_run(file, mails)
+    write_dry_run(file, digests.map(digest => to_mail(digest, context)))
   } else {
-    send_all(mails, options.no_tls)
+    send_all(digests, context, options.no_tls)
   }
 
   if not is_delivered { return :not_all_delivered }
@@ -112,12 +113,25 @@ fn write_dry_run(file: cli.File, mails: [smtp.Mail]) -> Bool {
 
 // Returns whether the relay accepted every mail. Each result is printed as it comes, so that the
 // engineer knows who has been mailed even if the run is interrupted.
-fn send_all(mails: [smtp.Mail], no_tls: Bool) -> Bool {
+fn send_all(digests: [Digest], context: Context, no_tls: Bool) -> Bool {
+  proved require has_distinct_recipients(digests)
+
+  // No technician gets two mails.
+  claim before deliver(_, message) {
+    message.to.size == 1 and every deliver(_, earlier) returned _ {
+      earlier.to.size == 1 and identity(earlier.to[0].address) != identity(message.to[0].address)
+    }
+  }
+
   relay = open_relay(no_tls)
   var sent = 0
-  for index, message in mails {
-    to = recipient(message)
-    match deliver(relay, message) {
+  for index, digest in digests {
+    invariant every deliver(_, earlier) returned _ {
+      earlier.to.size == 1 and any done in 0..index { earlier.to[0].address == digests[done].to }
+    }
+
+    to = digest.to.as_str()
+    match deliver(relay, to_mail(digest, context)) {
       :sent => {
         Console.print("sent to {to}")
         sent += 1
@@ -126,15 +140,13 @@ fn send_all(mails: [smtp.Mail], no_tls: Bool) -> Bool {
       :unknown(reason) => warn("may or may not have been sent to {to}: {reason}")
       :relay_failed(reason) => {
         // Trying the rest could take hours, and a wrong password could lock the account.
-        for unsent in mails[index..] { warn("not sent to {recipient(unsent)}: {reason}") }
+        for unsent in digests[index..] { warn("not sent to {unsent.to.as_str()}: {reason}") }
         break
       }
     }
   }
 
-  sent == mails.size
+  sent == digests.size
 }
-
-fn recipient(message: smtp.Mail) -> Str { message.to[0].address.as_str() }
 
 fn warn(message: Str) { Log.line("partial-digest: {system.unquoted_line(message)}") }

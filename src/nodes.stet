@@ -1,6 +1,6 @@
 // Sorts the modems into their nodes, and decides which of them are listed.
-import ./events { Node }
-import ./modems { Modem, service_after }
+import ./events { Event, Node }
+import ./modems { Modem, replay, service_after }
 
 pub data NodeReport {
   // The modems to list.
@@ -11,7 +11,43 @@ pub data NodeReport {
 }
 
 // Returns a report for each node that has a modem. A modem is on the node of its latest event.
-pub fn report_by_node(modems: [Modem]) -> Map<Node, NodeReport> {
+pub fn report_events(take events: List<Event>) -> Map<Node, NodeReport> {
+  // Nobody is sent to a modem because of a reading that's out of date, or on another node.
+  claim every node: Node {
+    every modem in report_on(result, node).reduced {
+      (old events).has(modem.last)
+        and modem.last.node == node
+        and 0 < modem.last.bonded < modem.last.provisioned
+        and every event in old events { event.mac != modem.last.mac or event.at <= modem.last.at }
+    }
+  }
+
+  // No modem whose latest event has reduced bonding is missed.
+  claim every event in old events {
+    if is_latest(event, old events) and 0 < event.bonded < event.provisioned {
+      any modem in report_on(result, event.node).reduced { modem.last == event }
+    }
+  }
+
+  // No modem is listed twice.
+  claim every node: Node { has_no_repeats(report_on(result, node).reduced) }
+
+  report_by_node(replay(events).values())
+}
+
+spec fn is_latest(event: Event, events: [Event]) -> Bool {
+  every other in events {
+    other.mac != event.mac or other.at < event.at or other == event
+  }
+}
+
+spec fn has_no_repeats(modems: [Modem]) -> Bool {
+  every i in 0..modems.size {
+    every j in 0..i { modems[j].last.mac != modems[i].last.mac }
+  }
+}
+
+fn report_by_node(modems: [Modem]) -> Map<Node, NodeReport> {
   claim every node: Node { is_report_on(report_on(result, node), node, modems) }
 
   var reports = Map<Node, NodeReport>()

@@ -1,9 +1,6 @@
-import ./modems { replay }
 import ./samples { events_of }
 
-fn reports_of(lines: [Str]) -> Map<Node, NodeReport> {
-  report_by_node(replay(events_of(lines)).values())
-}
+fn reports_of(lines: [Str]) -> Map<Node, NodeReport> { report_events(events_of(lines)) }
 
 fn listed(report: NodeReport) -> List<Int> { report.reduced.map(modem => Int(modem.last.mac)) }
 

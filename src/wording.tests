@@ -1,12 +1,12 @@
 import ./digests { plan_digests }
 import ./modems as states
-import ./nodes { report_by_node }
+import ./nodes { report_events }
 import ./roster { parse_roster }
 import ./samples { at, events_of }
 
 fn mail_for(lines: [Str], skipped_lines: Size = 0) -> smtp.Mail {
   roster = parse_roster("node,email\nN1,ann@x.example\nN2,ann@x.example\n")
-  digests = plan_digests(roster, report_by_node(states.replay(events_of(lines)).values()))
+  digests = plan_digests(roster, report_events(events_of(lines)))
   sender = smtp.Address.parse("noc@x.example") else panic("that's an address")
   to_mail(digests[0], Context { sender, now: at("23:00"), skipped_lines })
 }
