@@ -1,4 +1,5 @@
 // These tests run the real main on a simulated machine.
+import tasks
 import extra/mbox
 import server/scenarios {
   Checkpoint, CommandResult, checkpoint, mail_relay_address, set_certificate_problem, set_peer,
@@ -250,5 +251,24 @@ test "the digests and the warnings match a plain model" (lines: List<Line>, rows
     expect saved_mails() == expected_mails(lines, rows)
     expect result.stderr == expected_warnings(lines, rows)
     expect result.exit_code == if result.stderr.is_empty() { 0 } else { 1 }
+  })
+}
+
+test "whatever fails, a dry run's mailbox is whole or isn't there" with scenarios {
+  with_tool(() => {
+    result = simulate(() => dry_run("day.log"))
+    if result.exit_code == 0 or read_file("out.mbox") is not none {
+      expect saved_mails() == [("ann@x.example", anns_digest), ("bo@x.example", bos_digest)]
+    }
+
+    expect dry_run("day.log").exit_code == 0
+  })
+}
+
+test "two dry runs at once don't mix their mails" with scenarios {
+  with_tool(() => {
+    results = simulate(only: [], () => tasks.map_index(2, _ => dry_run("day.log")))
+    expect results.all(result => result.exit_code == 0)
+    expect saved_mails() == [("ann@x.example", anns_digest), ("bo@x.example", bos_digest)]
   })
 }
