@@ -18,3 +18,26 @@
 5. A technician's mail covers the nodes that the roster gives them, and no others.
 6. The engineer is told of every node that's in the logs but not in the roster.
 7. A dry run mails nobody.
+
+## Other rules that a user would notice
+- A modem's last known state is its event with the latest time. In a tie, the later line wins, with
+  the files taken in the order given.
+- A modem that moves to another node counts only for the new one.
+- Node names have to match the roster's exactly, including their case.
+- A modem's lost channels are those lost and not restored since it last had full bonding. The counts
+  overrule them, so if the logs name more than are missing, the digest says "lost 1 of 2, 3".
+- A damaged log line is reported and skipped, and every digest says that it may be incomplete. If
+  there are damaged lines and no good ones, the run stops. An empty log is a quiet day. A node that
+  only damaged lines name is not checked against the roster.
+- An event that's dated after `--now` still counts, and is reported. A modem whose reduced bonding
+  begins then is listed "for an unknown time".
+- Any mistake in the roster stops the run.
+- Addresses that differ only in case are one technician. Two aliases of one mailbox are two.
+- A technician with nothing to fix still gets a digest.
+- A digest has its nodes in the roster's order, and each node's longest-reduced modems first. Its
+  times and its subject's date are in UTC.
+- A mail that certainly wasn't delivered, and that the relay didn't refuse for good, gets three tries
+  over some seconds. One that may have been delivered is reported, and is never sent again.
+- One refused mail doesn't stop the others. If the relay itself is down or refuses the login, the run
+  stops and names everyone who wasn't mailed.
+- A dry run replaces its mailbox, and refuses a file that's neither empty nor an earlier dry run's.
