@@ -32,6 +32,11 @@ pub fn report_events(take events: List<Event>) -> Map<Node, NodeReport> {
   // No modem is listed twice.
   claim every node: Node { has_no_repeats(report_on(result, node).reduced) }
 
+  // The counts cover every modem.
+  claim every node: Node {
+    is_report_on(report_on(result, node), node, replay(old events).values())
+  }
+
   report_by_node(replay(events).values())
 }
 
