@@ -65,11 +65,29 @@ test "a dry run writes one digest for each technician, and replaces the last dry
   })
 }
 
-test "the order of the logs doesn't matter, and nor does giving one twice" with scenarios {
+test "without a tie the order of the logs doesn't matter, and nor does giving one twice"
+    with scenarios {
   with_tool(() => {
     write_file("early.log", log_of(["07:00 N1 a 8/8 status", "07:00 N2 c 0/4 status"]))
     expect dry_run("day.log early.log day.log").exit_code == 0
     expect saved_mails() == [("ann@x.example", anns_digest), ("bo@x.example", bos_digest)]
+  })
+}
+
+test "of two events at the same time in different logs, the log that's given later decides"
+    with scenarios {
+  with_tool(() => {
+    write_file("a.log", log_of(["13:00 N2 c 3/4 lost 4"]))
+    write_file("b.log", "2027-01-06T14:00:00+01:00 N2 00:00:00:00:00:0c 4/4 status\n")
+    for logs in ["a.log b.log", "b.log a.log b.log", "a.log b.log day.log"] {
+      expect dry_run(logs).exit_code == 0
+      expect saved_mails()[1].1 == bos_digest
+    }
+
+    for logs in ["b.log a.log", "a.log b.log a.log", "day.log b.log a.log"] {
+      expect dry_run(logs).exit_code == 0
+      expect saved_mails()[1].1.ends_with("  00:00:00:00:00:0c  3/4  for 10h 00m  lost 4\n")
+    }
   })
 }
 

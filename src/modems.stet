@@ -30,9 +30,23 @@ pub fn replay(take events: List<Event>) -> Map<Mac, Modem> {
   // A modem's state comes from one of its own events.
   claim every mac, modem in result { modem.last.mac == mac and (old events).has(modem.last) }
 
+  // That's its last known event, even in a tie.
+  claim every _, modem in result { is_last_known(modem.last, old events) }
+  claim every event in old events {
+    if is_last_known(event, old events) {
+      result.get(event.mac) is some(modem) and modem.last == event
+    }
+  }
+
   events.sort_by_int(event => event.at.micros())
   var modems = Map<Mac, Modem>()
-  for event in events {
+  for index, event in events {
+    invariant every mac, modem in modems {
+      modem.last.mac == mac and is_last_known(modem.last, events[..index])
+    }
+
+    invariant every done in events[..index] { modems.has(done.mac) }
+
     if edit modems.get(event.mac) is some(modem) {
       modem.apply(event)
     } else {
@@ -41,6 +55,17 @@ pub fn replay(take events: List<Event>) -> Map<Mac, Modem> {
   }
 
   modems
+}
+
+// True if no other event for this modem has a later time, or the same time and a later place.
+pub spec fn is_last_known(event: Event, events: [Event]) -> Bool {
+  any place in 0..events.size {
+    events[place] == event and every other in 0..events.size {
+      events[other].mac != event.mac
+        or events[other].at < event.at
+        or (events[other].at == event.at and other <= place)
+    }
+  }
 }
 
 fn first_seen(event: Event) -> Modem {

@@ -1,6 +1,6 @@
 // Sorts the modems into their nodes, and decides which of them are listed.
 import ./events { Event, Node }
-import ./modems { Modem, replay, service_after }
+import ./modems { Modem, is_last_known, replay, service_after }
 
 pub data NodeReport {
   // The modems to list.
@@ -16,15 +16,16 @@ pub fn report_events(take events: List<Event>) -> Map<Node, NodeReport> {
   claim every node: Node {
     every modem in report_on(result, node).reduced {
       (old events).has(modem.last)
+        and is_last_known(modem.last, old events)
         and modem.last.node == node
         and 0 < modem.last.bonded < modem.last.provisioned
         and every event in old events { event.mac != modem.last.mac or event.at <= modem.last.at }
     }
   }
 
-  // No modem whose latest event has reduced bonding is missed.
+  // No modem whose last known event has reduced bonding is missed.
   claim every event in old events {
-    if is_latest(event, old events) and 0 < event.bonded < event.provisioned {
+    if is_last_known(event, old events) and 0 < event.bonded < event.provisioned {
       any modem in report_on(result, event.node).reduced { modem.last == event }
     }
   }
@@ -38,12 +39,6 @@ pub fn report_events(take events: List<Event>) -> Map<Node, NodeReport> {
   }
 
   report_by_node(replay(events).values())
-}
-
-spec fn is_latest(event: Event, events: [Event]) -> Bool {
-  every other in events {
-    other.mac != event.mac or other.at < event.at or other == event
-  }
 }
 
 spec fn has_no_repeats(modems: [Modem]) -> Bool {
