@@ -2,7 +2,7 @@
 import smtp
 import time
 import ./digests { Digest, Section }
-import ./events { format_mac }
+import ./events { Event, format_mac }
 import ./modems { Modem }
 
 // What all of a run's mails have in common. Durations are measured up to `now`.
@@ -11,6 +11,12 @@ pub data Context { sender: smtp.Address, now: Moment, skipped_lines: Size }
 pub fn to_mail(digest: Digest, context: Context) -> smtp.Mail {
   claim result.to.size == 1 and result.to[0].address == digest.to
   claim result.cc.is_empty() and result.bcc.is_empty()
+  claim result.text == digest_text(digest, context)
+
+  // However many modems are listed, none is left out of the text.
+  claim every section in digest.sections {
+    every modem in section.report.reduced { shows(result.text, modem.last) }
+  }
 
   listed = digest.sections.sum(section => section.report.reduced.size)
   smtp.Mail {
@@ -23,7 +29,34 @@ pub fn to_mail(digest: Digest, context: Context) -> smtp.Mail {
   }
 }
 
+// The whole text of a digest. Each listed modem has one line, below its own node's heading.
+pub spec fn digest_text(digest: Digest, context: Context) -> [u8] {
+  opening(context).bytes + digest.sections.flat_map(section => section_text(section, context.now))
+}
+
+spec fn section_text(section: Section, now: Moment) -> [u8] {
+  "\n".bytes
+    + node_heading(section).bytes
+    + longest_first(section.report.reduced).flat_map(modem => modem_line(modem, now).bytes)
+}
+
+// True if the text has this event's modem, with the event's counts.
+pub spec fn shows(text: Str, event: Event) -> Bool {
+  text.contains("  {format_mac(event.mac)}  {event.bonded}/{event.provisioned}  ")
+}
+
 fn body(digest: Digest, context: Context) -> Text {
+  claim result == digest_text(digest, context)
+  claim every section in digest.sections {
+    every modem in section.report.reduced { shows(result, modem.last) }
+  }
+
+  var text = opening(context)
+  for section in digest.sections { text.add(describe_node(section, context.now)) }
+  text
+}
+
+fn opening(context: Context) -> Text {
   clock = time.time_of_day(context.now)
   var text = "Modems on reduced bonding at {time.date(context.now)} "
   text.add("{clock.hour.zero_pad(2)}:{clock.minute.zero_pad(2)} UTC\n")
@@ -32,23 +65,51 @@ fn body(digest: Digest, context: Context) -> Text {
     text.add("This may be incomplete, because {lines} couldn't be read.\n")
   }
 
-  for section in digest.sections { text.add("\n{describe_node(section, context.now)}") }
   text
 }
 
 fn describe_node(section: Section, now: Moment) -> Text {
-  report = section.report
-  if report.modem_count == 0 { return "Node {section.node}: no modems in the logs\n" }
+  claim result == section_text(section, now)
+  claim every modem in section.report.reduced { shows(result, modem.last) }
 
-  var text = "Node {section.node}: {report.reduced.size} reduced, {report.offline_count} offline, "
-  text.add("of {modems(report.modem_count)} in the logs\n")
-  for modem in report.reduced.sorted_by(modem => (modem.since, modem.last.mac)) {
-    counts = "{modem.last.bonded}/{modem.last.provisioned}"
-    text.add("  {format_mac(modem.last.mac)}  {counts}  for {how_long(modem, now)}")
-    text.add("  lost {lost_channels(modem)}\n")
+  var text = "\n{node_heading(section)}"
+  listed = longest_first(section.report.reduced)
+  for index, modem in listed {
+    // This makes the proof much quicker.
+    invariant every done in 0..index { shows(text, listed[done].last) }
+
+    text.add(modem_line(modem, now))
   }
 
   text
+}
+
+fn node_heading(section: Section) -> Text {
+  claim result.starts_with("Node {section.node}: ")
+  spec stated = "{section.report.reduced.size} reduced, {section.report.offline_count} offline"
+  claim if section.report.modem_count > 0 { result.starts_with("Node {section.node}: {stated}, ") }
+
+  report = section.report
+  if report.modem_count == 0 { return "Node {section.node}: no modems in the logs\n" }
+  counts = "{report.reduced.size} reduced, {report.offline_count} offline"
+  "Node {section.node}: {counts}, of {modems(report.modem_count)} in the logs\n"
+}
+
+fn longest_first(listed: [Modem]) -> List<Modem> {
+  claim is_permutation(result, listed)
+  claim every modem in listed {
+    any sorted in result { sorted.last == modem.last }
+  }
+
+  listed.sorted_by(modem => (modem.since, modem.last.mac))
+}
+
+fn modem_line(modem: Modem, now: Moment) -> Text {
+  claim shows(result, modem.last)
+
+  counts = "{modem.last.bonded}/{modem.last.provisioned}"
+  trouble = "for {how_long(modem, now)}  lost {lost_channels(modem)}"
+  "  {format_mac(modem.last.mac)}  {counts}  {trouble}\n"
 }
 
 fn how_long(modem: Modem, now: Moment) -> Text {
