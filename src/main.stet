@@ -4,6 +4,7 @@ import cli
 import io
 import smtp
 import system
+import server/mail
 import ./digests { Digest, has_distinct_recipients, plan_digests }
 import ./inputs { InputError, Logs, read_logs, read_roster }
 import ./mailbox { may_replace, save_mailbox }
@@ -41,6 +42,56 @@ table Outcome             | exit_code: u8 {
   not_all_delivered       | 3
 }
 
+// Each mail that's sent or written is a digest of the roster and the logs that the command names.
+claim before mail.send(_, message, _) { is_from_the_inputs(message) }
+
+claim before save_mailbox(_, mails, _) {
+  every message in mails { is_from_the_inputs(message) }
+}
+
+// No technician gets two mails.
+claim before deliver(_, message) {
+  message.to.size == 1
+    and message.cc.is_empty()
+    and message.bcc.is_empty()
+    and every deliver(_, earlier) returned _ {
+      earlier.to.size == 1 and identity(earlier.to[0].address) != identity(message.to[0].address)
+    }
+}
+
+// A mailbox is saved only over a file that may be replaced.
+claim before save_mailbox(path, _, _) { last may_replace(path) returned true }
+
+// A dry run mails nobody.
+claim before deliver(_, _) {
+  any cli.read<Options> returned options { options.dry_run is none }
+}
+
+// There's no other way to send or write anything.
+claim never uses network except [mail.send]
+claim never uses mail.send except [deliver]
+claim never uses files except [files.read, save_mailbox]
+claim never uses programs
+
+// True if the mail was made from all of the rows and events that were read, and from nothing else.
+spec fn is_from_the_inputs(message: smtp.Mail) -> Bool {
+  any cli.read<Options> returned options {
+    any read_roster(file) returned rows {
+      identical(file, options.roster) and any read_logs(files) returned logs {
+        identical(files, options.logs) and any to_mail(digest, context) returned made {
+          identical(message, made)
+            and context.skipped_lines == logs.skipped_lines
+            and context.sender.as_str() == options.sender
+            and (options.now is none or options.now == context.now)
+            and any planned in plan_digests(rows, report_events(logs.events)) {
+              identical(planned, digest)
+            }
+        }
+      }
+    }
+  }
+}
+
 fn main() -> u8 {
   options = cli.read<Options>("partial-digest") catch e { return cli.report(e) }
   outcome = run(options) catch InputError(e) {
@@ -52,10 +103,6 @@ fn main() -> u8 {
 }
 
 fn run(options: Options) -> Outcome {
-  // A dry run mails nobody.
-  claim if options.dry_run is not none { deliver never called }
-  claim never uses network except [deliver]
-
   sender = smtp.Address.parse(options.sender)
     else fail InputError { message: "--from has to be an email address" }
   assignments = read_roster(options.roster)
@@ -115,13 +162,6 @@ fn write_dry_run(file: cli.File, mails: [smtp.Mail]) -> Bool {
 // engineer knows who has been mailed even if the run is interrupted.
 fn send_all(digests: [Digest], context: Context, no_tls: Bool) -> Bool {
   proved require has_distinct_recipients(digests)
-
-  // No technician gets two mails.
-  claim before deliver(_, message) {
-    message.to.size == 1 and every deliver(_, earlier) returned _ {
-      earlier.to.size == 1 and identity(earlier.to[0].address) != identity(message.to[0].address)
-    }
-  }
 
   relay = open_relay(no_tls)
   var sent = 0
