@@ -1,17 +1,21 @@
 // The command: it reads the roster and the logs, tells the engineer what's wrong with them, and
 // delivers the digests.
+part claim_terms
+
 import cli
 import io
 import smtp
 import system
 import server/mail
 import ./digests { Digest, has_distinct_recipients, plan_digests }
+import ./events { Event }
 import ./inputs { InputError, Logs, read_logs, read_roster }
 import ./mailbox { may_replace, save_mailbox }
+import ./modems { is_last_known }
 import ./nodes { report_events }
 import ./relay { deliver, open_relay }
 import ./roster { Assignment, identity, unrostered_nodes }
-import ./wording { Context, to_mail }
+import ./wording { Context, carries, shows, to_mail }
 
 // Mails each field technician a digest of the modems on their nodes that have reduced bonding.
 // It sends through the relay whose HOST:PORT is in the variable SMTP. If the relay needs a login,
@@ -73,26 +77,10 @@ claim never uses mail.send except [deliver]
 claim never uses files except [files.read, save_mailbox]
 claim never uses programs
 
-// True if the mail was made from all of the rows and events that were read, and from nothing else.
-spec fn is_from_the_inputs(message: smtp.Mail) -> Bool {
-  any cli.read<Options> returned options {
-    any read_roster(file) returned rows {
-      identical(file, options.roster) and any read_logs(files) returned logs {
-        identical(files, options.logs) and any to_mail(digest, context) returned made {
-          identical(message, made)
-            and context.skipped_lines == logs.skipped_lines
-            and context.sender.as_str() == options.sender
-            and (options.now is none or options.now == context.now)
-            and any planned in plan_digests(rows, report_events(logs.events)) {
-              identical(planned, digest)
-            }
-        }
-      }
-    }
-  }
-}
-
 fn main() -> u8 {
+  // Exit code 0 or 1 means that every technician's digest was accepted or written.
+  claim if result <= 1 { cli.read<Options> failed _ or was_everyone_served() }
+
   options = cli.read<Options>("partial-digest") catch e { return cli.report(e) }
   outcome = run(options) catch InputError(e) {
     warn(e.message)
@@ -103,6 +91,8 @@ fn main() -> u8 {
 }
 
 fn run(options: Options) -> Outcome {
+  claim if succeeds and result.exit_code <= 1 { was_everyone_served() }
+
   sender = smtp.Address.parse(options.sender)
     else fail InputError { message: "--from has to be an email address" }
   assignments = read_roster(options.roster)
@@ -112,12 +102,30 @@ fn run(options: Options) -> Outcome {
   warnings = warnings_about(logs, assignments, context.now)
   for warning in warnings { warn(warning) }
 
+  spec events = logs.events
   reports = report_events(take logs.events)
   digests = plan_digests(assignments, reports)
+  prove every row in assignments {
+    any digest in digests { covers(digest, row, events) }
+  }
+
   is_delivered = if options.dry_run is some(file) {
-    write_dry_run(file, digests.map(digest => to_mail(digest, context)))
+    mails = digests.map(digest => to_mail(digest, context))
+    prove every digest in digests {
+      any message in mails { carries(message, digest) }
+    }
+
+    prove every row in assignments {
+      any message in mails { serves(message, row, events) }
+    }
+
+    write_dry_run(file, mails)
   } else {
     send_all(digests, context, options.no_tls)
+  }
+
+  prove if is_delivered {
+    every row in assignments { was_served(row, events) }
   }
 
   if not is_delivered { return :not_all_delivered }
@@ -143,6 +151,10 @@ fn warnings_about(logs: Logs, assignments: [Assignment], now: Moment) -> List<Te
 
 // Returns whether the mailbox was written.
 fn write_dry_run(file: cli.File, mails: [smtp.Mail]) -> Bool {
+  claim if succeeds and result {
+    any save_mailbox(_, saved, _) returned _ { identical(saved, mails) }
+  }
+
   {
     if not may_replace(file.path()) {
       fail InputError { message: "{file.text()} exists, and isn't an earlier dry run's mailbox" }
@@ -162,12 +174,20 @@ fn write_dry_run(file: cli.File, mails: [smtp.Mail]) -> Bool {
 // engineer knows who has been mailed even if the run is interrupted.
 fn send_all(digests: [Digest], context: Context, no_tls: Bool) -> Bool {
   proved require has_distinct_recipients(digests)
+  claim if succeeds and result {
+    every digest in digests { was_accepted(digest) }
+  }
 
   relay = open_relay(no_tls)
   var sent = 0
   for index, digest in digests {
     invariant every deliver(_, earlier) returned _ {
       earlier.to.size == 1 and any done in 0..index { earlier.to[0].address == digests[done].to }
+    }
+
+    invariant sent <= index
+    invariant if sent == index {
+      every done in 0..index { was_accepted(digests[done]) }
     }
 
     to = digest.to.as_str()

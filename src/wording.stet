@@ -14,9 +14,7 @@ pub fn to_mail(digest: Digest, context: Context) -> smtp.Mail {
   claim result.text == digest_text(digest, context)
 
   // However many modems are listed, none is left out of the text.
-  claim every section in digest.sections {
-    every modem in section.report.reduced { shows(result.text, modem.last) }
-  }
+  claim carries(result, digest)
 
   listed = digest.sections.sum(section => section.report.reduced.size)
   smtp.Mail {
@@ -38,6 +36,14 @@ spec fn section_text(section: Section, now: Moment) -> [u8] {
   "\n".bytes
     + node_heading(section).bytes
     + longest_first(section.report.reduced).flat_map(modem => modem_line(modem, now).bytes)
+}
+
+// True if the mail goes to the digest's technician, and shows every modem that it lists.
+pub spec fn carries(message: smtp.Mail, digest: Digest) -> Bool {
+  opaque
+  message.to.size == 1 and message.to[0].address == digest.to and every section in digest.sections {
+    every modem in section.report.reduced { shows(message.text, modem.last) }
+  }
 }
 
 // True if the text has this event's modem, with the event's counts.

@@ -1,0 +1,78 @@
+// The terms that main's claims are written in.
+part of main
+
+// True if the mail was made from all of the rows and events that were read, and from nothing else.
+spec fn is_from_the_inputs(message: smtp.Mail) -> Bool {
+  any cli.read<Options> returned options {
+    any read_roster(file) returned rows {
+      identical(file, options.roster) and any read_logs(files) returned logs {
+        identical(files, options.logs) and any to_mail(digest, context) returned made {
+          identical(message, made)
+            and context.skipped_lines == logs.skipped_lines
+            and context.sender.as_str() == options.sender
+            and (options.now is none or options.now == context.now)
+            and any planned in plan_digests(rows, report_events(logs.events)) {
+              identical(planned, digest)
+            }
+        }
+      }
+    }
+  }
+}
+
+// True if the relay accepted a mail that serves each row of the roster, or the mailbox has one.
+spec fn was_everyone_served() -> Bool {
+  any read_roster returned rows {
+    any read_logs returned logs {
+      every row in rows { was_served(row, logs.events) }
+    }
+  }
+}
+
+spec fn was_served(row: Assignment, events: [Event]) -> Bool {
+  (any mail.send(_, message, _) returned :accepted(_) { serves(message, row, events) })
+    or any save_mailbox(_, mails, _) returned _ {
+      any message in mails { serves(message, row, events) }
+    }
+}
+
+spec fn was_accepted(digest: Digest) -> Bool {
+  any mail.send(_, message, _) returned :accepted(_) { carries(message, digest) }
+}
+
+// True if the mail goes to the row's technician, and shows each reduced modem on the row's node.
+spec fn serves(message: smtp.Mail, row: Assignment, events: [Event]) -> Bool {
+  opaque
+  message.to.size == 1
+    and identity(message.to[0].address) == identity(row.address)
+    and every event in events {
+      if is_due(event, row, events) { shows(message.text, event) }
+    }
+}
+
+// The same, of a digest that hasn't been put into words yet.
+spec fn covers(digest: Digest, row: Assignment, events: [Event]) -> Bool {
+  opaque
+  identity(digest.to) == identity(row.address) and any section in digest.sections {
+    every event in events {
+      if is_due(event, row, events) {
+        any modem in section.report.reduced { modem.last == event }
+      }
+    }
+  }
+}
+
+// True if this event leaves its modem on the row's node, with reduced bonding.
+spec fn is_due(event: Event, row: Assignment, events: [Event]) -> Bool {
+  event.node == row.node and is_last_known(event, events) and 0 < event.bonded < event.provisioned
+}
+
+proof fn carried_digest_serves(
+  message: smtp.Mail,
+  digest: Digest,
+  row: Assignment,
+  events: [Event],
+) {
+  about carries(message, digest), covers(digest, row, events)
+  claim if carries(message, digest) and covers(digest, row, events) { serves(message, row, events) }
+}
