@@ -76,3 +76,37 @@ proof fn carried_digest_serves(
   about carries(message, digest), covers(digest, row, events)
   claim if carries(message, digest) and covers(digest, row, events) { serves(message, row, events) }
 }
+
+spec fn were_missing_nodes_reported() -> Bool {
+  any read_roster returned rows {
+    any read_logs returned logs {
+      every event in logs.events {
+        is_rostered(event.node, rows)
+          or was_warned("node {event.node} is in the logs but not in the roster")
+      }
+    }
+  }
+}
+
+spec fn was_warned(warning: Str) -> Bool {
+  any warn(message) returned _ { message == warning }
+}
+
+// True if the roster has every node, and no log line was skipped.
+spec fn were_inputs_sound() -> Bool {
+  any read_roster returned rows {
+    any read_logs returned logs {
+      logs.skipped_lines == 0 and every event in logs.events { is_rostered(event.node, rows) }
+    }
+  }
+}
+
+spec fn is_rostered(node: Str, rows: [Assignment]) -> Bool {
+  any row in rows { row.node == node }
+}
+
+spec fn did_a_delivery_fail() -> Bool {
+  may_replace failed _
+    or save_mailbox failed _
+    or any deliver returned delivery { delivery is not :sent }
+}

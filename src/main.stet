@@ -71,6 +71,9 @@ claim before deliver(_, _) {
   any cli.read<Options> returned options { options.dry_run is none }
 }
 
+// The engineer is told of each node that the roster lacks, before any mail leaves.
+claim before deliver(_, _) { were_missing_nodes_reported() }
+
 // There's no other way to send or write anything.
 claim never uses network except [mail.send]
 claim never uses mail.send except [deliver]
@@ -80,6 +83,18 @@ claim never uses programs
 fn main() -> u8 {
   // Exit code 0 or 1 means that every technician's digest was accepted or written.
   claim if result <= 1 { cli.read<Options> failed _ or was_everyone_served() }
+
+  // Once the inputs have been read, each node that the roster lacks is reported, whatever follows.
+  claim not read_logs returned _ or were_missing_nodes_reported()
+
+  // Exit code 0 means that there was nothing to report.
+  claim if result == 0 { cli.read<Options> failed _ or were_inputs_sound() }
+
+  // Exit code 2 means that nothing was sent or written.
+  claim if result == 2 { mail.send never called and save_mailbox never called }
+
+  // Exit code 3 means that a delivery really went wrong.
+  claim if result == 3 { cli.read<Options> failed _ or did_a_delivery_fail() }
 
   options = cli.read<Options>("partial-digest") catch e { return cli.report(e) }
   outcome = run(options) catch InputError(e) {
@@ -92,6 +107,12 @@ fn main() -> u8 {
 
 fn run(options: Options) -> Outcome {
   claim if succeeds and result.exit_code <= 1 { was_everyone_served() }
+  claim not read_logs returned _ or were_missing_nodes_reported()
+  claim if succeeds and result is :delivered { were_inputs_sound() }
+  claim if succeeds and result is :not_all_delivered { did_a_delivery_fail() }
+  claim if succeeds { result is not :not_started }
+  claim if fails { mail.send never called and save_mailbox never called }
+  claim before deliver(_, _) { were_missing_nodes_reported() }
 
   sender = smtp.Address.parse(options.sender)
     else fail InputError { message: "--from has to be an email address" }
@@ -100,7 +121,13 @@ fn run(options: Options) -> Outcome {
   context = Context { sender, now: options.now else Clock.now(), skipped_lines: logs.skipped_lines }
 
   warnings = warnings_about(logs, assignments, context.now)
-  for warning in warnings { warn(warning) }
+  for index, warning in warnings {
+    invariant every done in 0..index { was_warned(warnings[done]) }
+
+    warn(warning)
+  }
+
+  prove were_missing_nodes_reported()
 
   spec events = logs.events
   reports = report_events(take logs.events)
@@ -133,6 +160,13 @@ fn run(options: Options) -> Outcome {
 }
 
 fn warnings_about(logs: Logs, assignments: [Assignment], now: Moment) -> List<Text> {
+  claim every event in logs.events {
+    is_rostered(event.node, assignments)
+      or result.has("node {event.node} is in the logs but not in the roster")
+  }
+
+  claim if logs.skipped_lines > 0 { not result.is_empty() }
+
   var warnings = unrostered_nodes(logs.events, assignments)
     .keys()
     .sorted()
@@ -154,6 +188,9 @@ fn write_dry_run(file: cli.File, mails: [smtp.Mail]) -> Bool {
   claim if succeeds and result {
     any save_mailbox(_, saved, _) returned _ { identical(saved, mails) }
   }
+
+  claim if succeeds and not result { may_replace failed _ or save_mailbox failed _ }
+  claim if fails { save_mailbox never called }
 
   {
     if not may_replace(file.path()) {
@@ -186,6 +223,7 @@ fn send_all(digests: [Digest], context: Context, no_tls: Bool) -> Bool {
     }
 
     invariant sent <= index
+    invariant sent == index or any deliver returned delivery { delivery is not :sent }
     invariant if sent == index {
       every done in 0..index { was_accepted(digests[done]) }
     }
@@ -193,6 +231,7 @@ fn send_all(digests: [Digest], context: Context, no_tls: Bool) -> Bool {
     to = digest.to.as_str()
     match deliver(relay, to_mail(digest, context)) {
       :sent => {
+        prove was_accepted(digest)  // This makes the proof much quicker.
         Console.print("sent to {to}")
         sent += 1
       }
@@ -209,4 +248,8 @@ fn send_all(digests: [Digest], context: Context, no_tls: Bool) -> Bool {
   sent == digests.size
 }
 
-fn warn(message: Str) { Log.line("partial-digest: {system.unquoted_line(message)}") }
+fn warn(message: Str) {
+  claim any Log.line(line) returned _ { line == "partial-digest: {system.unquoted_line(message)}" }
+
+  Log.line("partial-digest: {system.unquoted_line(message)}")
+}

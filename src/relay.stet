@@ -41,6 +41,9 @@ pub fn deliver(relay: mail.Relay, message: smtp.Mail) -> Delivery {
 
   claim before mail.send(_, sending, _) { identical(sending, message) }
   claim (result is :sent) == any mail.send returned answer { answer is :accepted(_) }
+  claim if result is :sent {
+    any mail.send(_, sending, _) returned :accepted(_) { identical(sending, message) }
+  }
 
   var retries = backoff.Backoff.new(max_attempts: 3, first_delay: 5s)
   loop {
