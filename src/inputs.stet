@@ -21,8 +21,25 @@ pub fn read_roster(file: cli.File) -> List<Assignment> {
 
 // A damaged line is reported and skipped, so that it doesn't cost everyone their digest.
 pub fn read_logs(files: [cli.File]) -> Logs {
+  // Every log is read once, in the order given, which is what decides a tie.
+  claim before Logs.add_file(_, file) {
+    Logs.add_file.calls.size < files.size and identical(file, files[Logs.add_file.calls.size])
+  }
+
+  claim if succeeds {
+    Logs.add_file.calls.size == files.size and Logs.add_file never failed
+  }
+
+  // No event that was parsed is dropped, added or moved, and each damaged line is counted.
+  claim if succeeds {
+    result.events == parsed_events() and result.skipped_lines == damaged_lines()
+  }
+
   var logs = Logs {}
-  for file in files {
+  for index, file in files {
+    invariant Logs.add_file.calls.size == index and Logs.add_file never failed
+    invariant logs.events == parsed_events() and logs.skipped_lines == damaged_lines()
+
     logs.add_file(file) catch e { fail InputError { message: "{e.unquoted()}" } }
   }
 
@@ -35,6 +52,9 @@ pub fn read_logs(files: [cli.File]) -> Logs {
 }
 
 fn Logs.add_file(edit self, file: cli.File) {
+  claim @events == old @events + parsed_events()
+  claim @skipped_lines == old @skipped_lines + damaged_lines()
+
   var line_number = 0
   io.reader(file.path()).each_line(line => {
     line_number += 1
@@ -47,3 +67,6 @@ fn Logs.add_file(edit self, file: cli.File) {
     if parsed is some(event) { @events.push(event) }
   })
 }
+
+spec fn parsed_events() -> [Event] { parse_event.calls.filter_map(call => call.result else none) }
+spec fn damaged_lines() -> Int { parse_event.calls.count(call => call.result is none) }

@@ -63,8 +63,12 @@ claim before deliver(_, message) {
     }
 }
 
-// A mailbox is saved only over a file that may be replaced.
-claim before save_mailbox(path, _, _) { last may_replace(path) returned true }
+// Only a dry run saves a mailbox, where it was asked to, and over a file that may be replaced.
+claim before save_mailbox(path, _, _) {
+  last may_replace(path) returned true and any cli.read<Options> returned options {
+    options.dry_run is some(file) and identical(path, file.path())
+  }
+}
 
 // A dry run mails nobody.
 claim before deliver(_, _) {

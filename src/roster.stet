@@ -37,6 +37,10 @@ fn read_rows(text: Str) -> List<Assignment> {
 // Addresses that differ only in case belong to one technician, who must get only one mail.
 pub fn identity(address: smtp.Address) -> Text { address.as_str().lower_ascii() }
 
+pub proof fn only_case_is_ignored(a: smtp.Address, b: smtp.Address) {
+  claim (identity(a) == identity(b)) == a.as_str().equals_no_case_ascii(b.as_str())
+}
+
 // Returns the technicians by their `identity`, in the order that the roster first names them.
 pub fn technicians_of(assignments: [Assignment]) -> Map<Text, Technician> {
   claim every id, technician in result { id == identity(technician.address) }
