@@ -1,11 +1,12 @@
 // These tests run the real main on a simulated machine.
 import tasks
 import extra/mbox
+import extra/mime
 import server/scenarios {
   Checkpoint, CommandResult, checkpoint, mail_relay_address, set_certificate_problem, set_peer,
   wait, read_file, read_file_bytes, run_command, write_file,
 }
-import ./model { Line, Row, expected_mails, expected_warnings }
+import ./model { Day, Letter, busy_day }
 import ./samples { log_line }
 
 const roster_text = "node,email\nN1,ann@x.example\nN2,bo@x.example\nN3,Ann@x.example\n"
@@ -43,15 +44,21 @@ const bos_digest = """
 
   """
 
-// Returns the recipient and the body of each mail in out.mbox.
-fn saved_mails() -> List<(Text, Text)> {
-  mbox.parse(read_file_bytes("out.mbox") else panic("no mailbox")).map(message => {
-    text = message.bytes.utf8_lossy()
-    (head, some(body)) = text.cut_text("\n\n") else panic("no body")
-    [to] = head.lines().filter_map(line => line.strip_prefix("To: ")) else panic("not one To")
-    ("{to}", "{body.replace("=\n", "")}")
-  })
+fn letter_in(message: [u8]) -> Letter {
+  (part, []) = mime.parse(message, mime.Limits {}) else panic("a damaged mail")
+  [to] = part.headers.get_all("To") else panic("not one To")
+  subject = part.headers.get_text("Subject") else panic("no subject")
+  body = part.text_strict() catch _ { panic("a damaged body") }
+  Letter { to: to.utf8_lossy(), subject, body: body.replace("\r\n", "\n") }
 }
+
+fn saved_letters() -> List<Letter> {
+  mailbox = read_file_bytes("out.mbox") else panic("no mailbox")
+  mbox.parse(mailbox).map(message => letter_in(message.bytes))
+}
+
+// Returns the recipient and the body of each mail in out.mbox.
+fn saved_mails() -> List<(Text, Text)> { saved_letters().map(letter => (letter.to, letter.body)) }
 
 fn dry_run(logs: Str) -> CommandResult { run_command("{usual} --dry-run out.mbox {logs}") }
 
@@ -257,19 +264,30 @@ test "settings that can't be used stop the run before any mail" with scenarios {
   })
 }
 
-test "the digests and the warnings match a plain model" (lines: List<Line>, rows: List<Row>)
-    with scenarios {
+fn check_against_model(day: Day) {
   with_tool(() => {
-    write_file("day.log", lines.map(line => line.written()).join(""))
-    write_file(
-      "roster.csv",
-      "node,email\n{rows.map(row => "N{row.node},{row.address()}\n").join("")}",
-    )
-    result = dry_run("day.log")
-    expect saved_mails() == expected_mails(lines, rows)
-    expect result.stderr == expected_warnings(lines, rows)
-    expect result.exit_code == if result.stderr.is_empty() { 0 } else { 1 }
+    write_file("roster.csv", day.roster())
+    for (name, text) in day.log_files() { write_file(name, text) }
+    logs = day.log_files().map(log => log.0).join(" ")
+    warnings = day.expected_warnings()
+    exit_code = if day.is_refused() { 2 } else if warnings.is_empty() { 0 } else { 1 }
+
+    dry = dry_run(logs)
+    expect dry.exit_code == exit_code and dry.stderr == warnings
+    if day.is_refused() {
+      expect read_file("out.mbox") is none
+    } else {
+      expect saved_letters() == day.expected_mails()
+    }
   })
+}
+
+test "the digests and the warnings match a plain model" (day: Day) with scenarios {
+  check_against_model(day)
+}
+
+test "they match it on a busy day too" (seed: u32) with scenarios {
+  check_against_model(busy_day(seed))
 }
 
 test "whatever fails, a dry run's mailbox is whole or isn't there" with scenarios {

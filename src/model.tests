@@ -1,108 +1,277 @@
-// A slow, plain model of SPEC.md and README.md, which calls none of the program's code. It has few
-// modems, nodes and times, so that generated lines often meet.
+// A slow, plain model of SPEC.md, README.md and NOTES.md, which calls none of the program's code.
+// Times and nodes come from short lists, so that lines often meet.
+import random
 
+// Each is a number of milliseconds before the run, from the earliest to one that's in the future.
+// They lie on both sides of a whole minute, hour and day.
+const ages: List<Int> = [
+  176_400_000, 86_400_000, 82_800_001, 36_330_000, 3_600_000, 3_599_999, 60_000, 59_999, 1, 0, -1,
+]
+
+// These are in the order that warnings have. The last is longer than a mail's line.
+const node_names: List<Text> = ["N1", "N10", "N2", "n1", "Łódź=2E{".".repeat(80)}"]
+
+type Time = Int where 0 <= it <= 10
+type NodeId = Int where 0 <= it <= 4
+type ModemId = Int where 0 <= it < 60
+type Count = Int where 0 <= it <= 12
+type Channels = List<Count> where 1 <= it.size <= 4
 type Small = Int where 0 <= it <= 2
-type Channels = Int where 0 <= it <= 3
 type Kind = status | lost | restored
 
-pub data Line {
-  hour: Channels,
-  node: Small,
-  modem: Small,
-  bonded: Channels,
-  provisioned: Channels,
+data Reading {
+  time: Time,
+  node: NodeId,
+  modem: ModemId,
+  bonded: Count,
+  provisioned: Count,
   kind: Kind,
-  channel: Small,
-  is_upper_case: Bool,
+  channels: Channels,
+  spelling: Small,  // This chooses the time zone, and the form of the MAC address.
 }
 
-pub data Row { node: Small, technician: Small, is_upper_case: Bool }
-
-pub fn Line.written(self) -> Text {
-  mac = if @is_upper_case { "0000.0000.00A{@modem}" } else { "00:00:00:00:00:a{@modem}" }
-  event = if @kind is :status { "status" } else { "{@kind.name} {@channel}" }
-  "2027-01-06T0{@hour}:00:00Z N{@node} {mac} {@bonded}/{@provisioned} {event}\n"
+table Damage | counts_and_event: Str | message: Str {
+  cut_short  | "1/"                  | "expected TIME NODE MODEM BONDED/PROVISIONED EVENT"
+  bad_counts | "-1/2 status"         | "expected channel counts such as 30/32"
+  bad_event  | "1/2 lost 1,"         | "expected an event such as status, lost 17,18 or restored 17"
 }
 
-pub fn Row.address(self) -> Text {
+type Line = event(Reading) | damaged(Damage) | comment | blank
+data LogFile { lines: List<Line>, has_cr_lf: Bool, has_final_newline: Bool }
+type LogFiles = List<LogFile> where 1 <= it.size <= 3
+data Row { node: NodeId, technician: Small, is_upper_case: Bool }
+
+// All that a run reads.
+pub data Day { logs: LogFiles, rows: List<Row> }
+
+pub data Letter { to: Text, subject: Text, body: Text }
+
+// Returns a day with far more lines for each modem, or modems on each node, than generated ones
+// have.
+pub fn busy_day(seed: u32) -> Day {
+  var rng = random.new(seed)
+  modem_count = 1 + rng.below(60)
+  max_count = 2 + rng.below(11)
+  var logs = List<LogFile>(), rows = List<Row>()
+  for _ in 0..=rng.below(3) {
+    var lines = List<Line>()
+    for _ in 0..rng.below(80) { lines.push(random_line(edit rng, modem_count, max_count)) }
+    logs.push(LogFile { lines, has_cr_lf: rng.below(2) == 0, has_final_newline: rng.below(2) == 0 })
+  }
+
+  for _ in 0..rng.below(12) {
+    rows.push(Row {
+      node: rng.below(5),
+      technician: rng.below(3),
+      is_upper_case: rng.below(2) == 0,
+    })
+  }
+
+  Day { logs, rows }
+}
+
+fn random_line(edit rng: random.Rng, modem_count: Int, max_count: Int) -> Line {
+  if rng.below(100) == 0 { return :damaged(Damage.all[rng.below(Damage.all.size)]) }
+  var channels = List<Count>()
+  for _ in 0..=rng.below(4) { channels.push(rng.below(13)) }
+  :event(Reading {
+    time: rng.below(11),
+    node: rng.below(5),
+    modem: rng.below(modem_count),
+    bonded: rng.below(max_count + 1),
+    provisioned: max_count - rng.below(2),
+    kind: Kind.all[rng.below(3)],
+    channels,
+    spelling: rng.below(3),
+  })
+}
+
+// The name and the text of each log, in the order that they're given. That isn't alphabetical.
+pub fn Day.log_files(self) -> List<(Text, Text)> {
+  List.filled_by(@logs.size, index => (log_name(index), @logs[index].written()))
+}
+
+pub fn Day.roster(self) -> Text {
+  "node,email\n{@rows.map(row => "{node_names[row.node]},{row.address()}\n").join("")}"
+}
+
+fn log_name(index: Int) -> Text { "{9 - index}.log" }
+
+fn LogFile.written(self) -> Text {
+  newline = if @has_cr_lf { "\r\n" } else { "\n" }
+  lines = @lines.map(line => match line {
+    :event(reading) => reading.written()
+    :damaged(damage) => "2027-01-06T23:00:00Z N7 {mac_of(0)} {damage.counts_and_event}"
+    :comment => "# 2027-01-06T23:00:00Z N1 {mac_of(0)} 1/2 status"
+    :blank => ""
+  })
+
+  "{lines.join(newline)}{if @has_final_newline { newline } else { "" }}"
+}
+
+fn Reading.written(self) -> Text {
+  (zone, minutes_ahead) = [("Z", 0), ("+05:30", 330), ("-08:00", -480)][@spelling]
+  ms = ((6 * 24 + 23) * 60 + minutes_ahead) * 60_000 - ages[@time]
+  clock = [ms / 3_600_000 % 24, ms / 60_000 % 60, ms / 1000 % 60].map(part => part.zero_pad(2))
+  time = "2027-01-0{ms / 86_400_000}T{clock.join(":")}.{(ms % 1000).zero_pad(3)}{zone}"
+  mac = match @spelling {
+    0 => mac_of(@modem)
+    1 => mac_of(@modem).replace(":", "-").upper_ascii()
+    else => mac_of(@modem).replace(":", "")
+  }
+
+  channels = @channels.map(channel => "{channel}").join(",")
+  event = if @kind is :status { "status" } else { "{@kind.name} {channels}" }
+  "{time} {node_names[@node]} {mac} {@bonded}/{@provisioned} {event}"
+}
+
+// Some modems differ only in their first byte, and some only in their last.
+fn mac_of(modem: Int) -> Text { "{(modem / 4 * 17).hex(2)}:00:1b:2c:3d:a{modem % 4}" }
+
+fn Row.address(self) -> Text {
   "{if @is_upper_case { "T" } else { "t" }}{@technician}@x.example"
 }
 
-fn Line.is_reduced(self) -> Bool { 0 < @bonded and @bonded < @provisioned }
+fn Reading.is_reduced(self) -> Bool { 0 < @bonded and @bonded < @provisioned }
 
-// The recipient and the body of each mail, for a run at 23:00.
-pub fn expected_mails(lines: [Line], rows: [Row]) -> List<(Text, Text)> {
-  var mails = List<(Text, Text)>()
-  for index, first in rows {
-    if rows[..index].any(row => row.technician == first.technician) { continue }
+fn Day.readings(self) -> List<Reading> {
+  @logs.flat_map(log => log.lines.filter_map(line => if line is :event(it) {
+    some(it)
+  } else {
+    none
+  }))
+}
+
+fn Day.damaged_count(self) -> Int {
+  @logs.sum(log => log.lines.count(line => line is :damaged(_)))
+}
+
+pub fn Day.is_refused(self) -> Bool { @readings().is_empty() and @damaged_count() > 0 }
+
+fn counted(count: Int, noun: Str) -> Text { "{count} {noun}{if count == 1 { "" } else { "s" }}" }
+
+// What a run at 2027-01-06 23:00 prints on standard error.
+pub fn Day.expected_warnings(self) -> Text {
+  var text = ""
+  for log_index, log in @logs {
+    for index, line in log.lines {
+      :damaged(damage) = line else continue
+      text.add("{log_name(log_index)}:{index + 1}: skipped: {damage.message}\n")
+    }
+  }
+
+  if @is_refused() {
+    return "{text}partial-digest: no line of the logs could be read\n"
+  }
+
+  readings = @readings()
+  for node, name in node_names {
+    if readings.any(reading => reading.node == node) and not @rows.any(row => row.node == node) {
+      text.add("partial-digest: node {name} is in the logs but not in the roster\n")
+    }
+  }
+
+  if @damaged_count() > 0 {
+    text.add("partial-digest: skipped {counted(@damaged_count(), "damaged line")}\n")
+  }
+
+  future = readings.count(reading => ages[reading.time] < 0)
+  if future > 0 {
+    text.add("partial-digest: counted {counted(future, "event")} dated after ")
+    text.add("2027-01-06T23:00:00.000Z\n")
+  }
+
+  text
+}
+
+// The mails of that run.
+pub fn Day.expected_mails(self) -> List<Letter> {
+  if @is_refused() { return [] }
+  histories = histories_in(@readings())
+  var mails = List<Letter>()
+  for index, first in @rows {
+    if @rows[..index].any(row => row.technician == first.technician) { continue }
     var nodes = List<Int>(), body = "Modems on reduced bonding at 2027-01-06 23:00 UTC\n"
-    for row in rows {
+    if @damaged_count() > 0 {
+      lines = counted(@damaged_count(), "log line")
+      body.add("This may be incomplete, because {lines} couldn't be read.\n")
+    }
+
+    for row in @rows {
       if row.technician == first.technician { _ = nodes.push_unique(row.node) }
     }
 
-    for node in nodes { body.add("\n{expected_section(lines, node)}") }
-    mails.push((first.address(), body))
+    for node in nodes { body.add("\n{expected_section(histories, node)}") }
+    listed =
+      histories.count(history => latest(history).is_reduced() and nodes.has(latest(history).node))
+    subject = "Partial service 2027-01-06: {counted(listed, "modem")} on reduced bonding"
+    mails.push(Letter { to: first.address(), subject, body })
   }
 
   mails
 }
 
-pub fn expected_warnings(lines: [Line], rows: [Row]) -> Text {
-  [0, 1, 2]
-    .filter(node => lines.any(line => line.node == node) and not rows.any(row => row.node == node))
-    .map(node => "partial-digest: node N{node} is in the logs but not in the roster\n")
-    .join("")
-}
-
-fn expected_section(lines: [Line], node: Int) -> Text {
-  var total = 0, offline = 0, listed = List<(Int, Text)>()
-  for modem in 0..=2 {
-    var history = List<Line>()
-    for hour in 0..=3 {
-      history.append(lines.filter(line => line.modem == modem and line.hour == hour))
-    }
-
-    last = history.last() else continue
-    if last.node != node { continue }
-    total += 1
-    if last.bonded == 0 { offline += 1 }
-    if last.is_reduced() { listed.push(expected_listing(history)) }
+// Each modem's readings, by their time and then as they're written.
+fn histories_in(readings: [Reading]) -> List<List<Reading>> {
+  var histories = List<List<Reading>>()
+  for modem in 0..60 {
+    own = readings.filter(reading => reading.modem == modem)
+    var history = List<Reading>()
+    for time in 0..ages.size { history.append(own.filter(reading => reading.time == time)) }
+    if not history.is_empty() { histories.push(history) }
   }
 
-  if total == 0 { return "Node N{node}: no modems in the logs\n" }
-  noun = if total == 1 { "modem" } else { "modems" }
-  heading =
-    "Node N{node}: {listed.size} reduced, {offline} offline, of {total} {noun} in the logs\n"
-  heading + listed.sorted().map(listing => listing.1).join("")
+  histories
 }
 
-// The hour at which a reduced modem's stretch began, and its line in the digest.
-fn expected_listing(history: [Line]) -> (Int, Text) {
-  last = history[history.size - 1]
+fn latest(history: [Reading]) -> Reading { history[history.size - 1] }
+
+fn expected_section(histories: [List<Reading>], node: Int) -> Text {
+  own = histories.filter(history => latest(history).node == node)
+  if own.is_empty() { return "Node {node_names[node]}: no modems in the logs\n" }
+  offline = own.count(history => latest(history).bonded == 0)
+  listed = own.filter(history => latest(history).is_reduced()).map(expected_listing)
+  "Node {node_names[node]}: {listed.size} reduced, {offline} offline, "
+    + "of {counted(own.size, "modem")} in the logs\n"
+    + listed.sorted().map(listing => listing.1).join("")
+}
+
+// The time at which a reduced modem's stretch began, and its line in the digest.
+fn expected_listing(history: [Reading]) -> (Int, Text) {
+  last = latest(history)
   var start = history.size - 1
   while start > 0 and history[start - 1].is_reduced() { start -= 1 }
   first = history[start]
-  is_exact = start > 0 or (first.kind is :lost and first.provisioned - first.bonded == 1)
-  length = "{if is_exact { "" } else { "at least " }}{23 - first.hour}h 00m"
+  is_exact = start > 0 or lost_in(history[..1]).size >= first.provisioned - first.bonded
+  age = ages[first.time]
+  (hours, minutes) = (age / 3_600_000, age / 60_000 % 60)
+  span = if hours == 0 { "{minutes}m" } else { "{hours}h {minutes.zero_pad(2)}m" }
+  length = if age < 0 { "an unknown time" } else if is_exact { span } else { "at least {span}" }
 
-  named = [0, 1, 2].filter(channel => is_lost(history, channel)).map(channel => "{channel}")
-  list = named.join(", ")
-  lost = match (named.size, last.provisioned - last.bonded) {
-    (0, 1) => "1 unnamed channel"
-    (0, 2) => "2 unnamed channels"
-    (1, 2) => "{list} and 1 unnamed channel"
-    (1, 1) | (2, 2) => "{list}"
-    (_, missing) => "{missing} of {list}"
+  named = lost_in(history)
+  list = named.map(channel => "{channel}").join(", ")
+  missing = last.provisioned - last.bonded
+  lost = match missing - named.size {
+    0 => list
+    unnamed if unnamed < 0 => "{missing} of {list}"
+    unnamed if named.is_empty() => counted(unnamed, "unnamed channel")
+    unnamed => "{list} and {counted(unnamed, "unnamed channel")}"
   }
 
   counts = "{last.bonded}/{last.provisioned}"
-  (first.hour, "  00:00:00:00:00:a{last.modem}  {counts}  for {length}  lost {lost}\n")
+  (first.time, "  {mac_of(last.modem)}  {counts}  for {length}  lost {lost}\n")
 }
 
-fn is_lost(history: [Line], channel: Int) -> Bool {
-  for line in reverse history {
-    if line.bonded > 0 and line.bonded >= line.provisioned { return false }
-    if line.kind is not :status and line.channel == channel { return line.kind is :lost }
+fn lost_in(history: [Reading]) -> List<Int> {
+  List.filled_by(13, channel => channel).filter(channel => is_lost(history, channel))
+}
+
+fn is_lost(history: [Reading], channel: Int) -> Bool {
+  for reading in reverse history {
+    if reading.bonded > 0 and reading.bonded >= reading.provisioned { return false }
+    if reading.kind is not :status and reading.channels.any(named => named == channel) {
+      return reading.kind is :lost
+    }
   }
 
   false
