@@ -189,6 +189,15 @@ fn bodies_for(since: Checkpoint, address: Str) -> List<Text> {
   since.outgoing_calls("MAIL {address}").map(call => call.body.replace("\r\n", "\n"))
 }
 
+// Returns the mails that the relay has had, each with the recipient on its envelope.
+fn sent_letters(since: Checkpoint) -> List<Letter> {
+  since.outgoing_calls("").map(call => {
+    ["MAIL", to, "from", "noc@x.example"] =
+      call.text.lines()[0].words().list() else panic("not one recipient")
+    Letter { to, subject: call.header("Subject"), body: call.body }
+  })
+}
+
 test "a run mails each technician their digest, and a dry run mails nobody" with scenarios {
   with_tool(() => {
     since = checkpoint()
@@ -279,14 +288,20 @@ fn check_against_model(day: Day) {
     } else {
       expect saved_letters() == day.expected_mails()
     }
+
+    since = checkpoint()
+    real = run_command("{usual} {logs}")
+    expect real.exit_code == exit_code and real.stderr == warnings
+    expect sent_letters(since) == day.expected_mails()
+    expect real.stdout == day.expected_mails().map(letter => "sent to {letter.to}\n").join("")
   })
 }
 
-test "the digests and the warnings match a plain model" (day: Day) with scenarios {
+test "what's written, sent and reported matches a plain model" (day: Day) with scenarios {
   check_against_model(day)
 }
 
-test "they match it on a busy day too" (seed: u32) with scenarios {
+test "it matches on a busy day too" (seed: u32) with scenarios {
   check_against_model(busy_day(seed))
 }
 

@@ -3,11 +3,20 @@
 import base64
 import email
 import email.policy
+import mailbox
 import os
 import socket
 import ssl
 import subprocess
 import threading
+
+
+def parse(message):
+    return email.message_from_bytes(message, policy=email.policy.default)
+
+
+def text_of(mail):
+    return mail.get_content().replace("\r\n", "\n")
 
 
 class Relay:
@@ -16,6 +25,7 @@ class Relay:
 
     def __init__(self, tls=None):
         self.tls, self.mails, self.attempts, self.logins = tls, [], [], []
+        self.lines = []
         self.listener = socket.create_server(("127.0.0.1", 0))
         self.address = f"localhost:{self.listener.getsockname()[1]}"
         threading.Thread(target=self.serve, daemon=True).start()
@@ -52,10 +62,11 @@ class Relay:
                     say("250 ok")
             elif verb == "DATA":
                 say("354 go on")
-                data = b""
+                parts = []
                 while (part := lines.readline()) not in (b".\r\n", b""):
-                    data += part
-                self.mails.append(email.message_from_bytes(data, policy=email.policy.default))
+                    parts.append(part)
+                self.lines += parts
+                self.mails.append(parse(b"".join(part.removeprefix(b".") for part in parts)))
                 if name == "cut":
                     break
                 say("250 queued")
@@ -70,11 +81,15 @@ class Relay:
         return [mail["To"].split("@")[0] for mail in self.mails]
 
 
-def run(names, *options, **settings):
-    with open("roster.csv", "w") as roster:
-        roster.write("node,email\n" + "".join(f"N1,{name}@x.example\n" for name in names))
+def command_for(rows, *arguments):
+    with open("roster.csv", "w", encoding="utf-8") as roster:
+        roster.write("node,email\n" + "".join(f"{node},{name}@x.example\n" for node, name in rows))
     command = [os.environ["PROGRAM"], "--roster", "roster.csv", "--from", "noc@x.example"]
-    command += ["--now", "2027-01-06T23:00:00Z", *options, "day.log"]
+    return [*command, "--now", "2027-01-06T23:00:00Z", *arguments]
+
+
+def run(names, *options, **settings):
+    command = command_for([("N1", name) for name in names], *options, "day.log")
     return subprocess.run(command, env=settings, capture_output=True, text=True, timeout=120)
 
 
@@ -120,8 +135,45 @@ def a_login_is_sent_over_tls():
     assert result.returncode == 0 and relay.recipients() == ["ann", "bo"], result
 
 
+def a_sent_mail_says_what_the_dry_run_says():
+    # One name looks as if it's encoded already, and one wraps into lines that begin with a dot.
+    names = ["Łódź-北-🛰", "=C3=A9", "." * 1200]
+    rows = [(node, f"t{index}") for index, node in enumerate(names)] + [("Storm", "ann")]
+    modems = [(node, 400) for node in names] + [("Storm", 1 + at % 31) for at in range(20_000)]
+    listings = {node: [] for node, _ in rows}
+    with open("odd.log", "w", encoding="utf-8") as log:
+        for mac, (node, lost) in enumerate(modems):
+            address, channels = mac.to_bytes(6, "big").hex(":"), [str(n) for n in range(lost)]
+            counts = f"1/{lost + 1}"
+            log.write(f"2027-01-06T08:00:00Z {node} {address} {counts} lost {','.join(channels)}\n")
+            listings[node].append(f"  {address}  {counts}  for 15h 00m  lost {', '.join(channels)}")
+
+    relay = Relay()
+    for options in (["--dry-run", "out.mbox"], ["--no-tls"]):
+        command = command_for(rows, *options, "odd.log")
+        result = subprocess.run(
+            command, env={"SMTP": relay.address}, capture_output=True, timeout=120
+        )
+        assert result.returncode == 0, result
+
+    box = mailbox.mbox("out.mbox")
+    saved = [parse(box.get_bytes(key)) for key in box.keys()]
+    assert len(saved) == len(relay.mails) == len(rows)
+    for (node, name), dry, sent in zip(rows, saved, relay.mails):
+        assert dry["To"] == sent["To"] == f"{name}@x.example" and dry["Subject"] == sent["Subject"]
+        assert text_of(dry) == text_of(sent), (name, text_of(dry)[:500], text_of(sent)[:500])
+        heading, *listed = text_of(sent).splitlines()[2:]
+        assert heading.startswith(f"Node {node}: {len(listings[node])} reduced"), heading
+        assert listed == listings[node], name
+
+    # This relay doesn't offer 8BITMIME, and SMTP limits a line to 1,000 bytes.
+    assert all(line.isascii() and len(line) <= 1000 for line in relay.lines)
+    assert any(line.startswith(b"..") for line in relay.lines), "no line needed its dot doubled"
+
+
 with open("day.log", "w") as log:
     log.write("2027-01-06T08:00:00Z N1 00:1a:2b:3c:4d:5e 31/32 lost 17\n")
 one_failure_costs_only_its_own_mail()
 tls_is_required_unless_turned_off()
 a_login_is_sent_over_tls()
+a_sent_mail_says_what_the_dry_run_says()
