@@ -4,7 +4,7 @@ import extra/mbox
 import extra/mime
 import server/scenarios {
   Checkpoint, CommandResult, checkpoint, mail_relay_address, set_certificate_problem, set_peer,
-  wait, read_file, read_file_bytes, run_command, write_file,
+  start_command, wait, read_file, read_file_bytes, run_command, write_file,
 }
 import ./model { Day, Letter, busy_day }
 import ./samples { log_line }
@@ -252,6 +252,29 @@ test "whatever fails, nobody gets two mails, and a mail that's reported has arri
       if result.exit_code == 0 or result.stdout.contains("sent to {address}") { expect copies == 1 }
       if result.stderr.contains("not sent to {address}") { expect copies == 0 }
     }
+  })
+}
+
+test "a run that's stopped while it sends has reported every mail but the one in progress"
+    with scenarios {
+  with_tool(() => {
+    write_file("roster.csv", "node,email\nN1,ann@x.example\nN1,bo@x.example\nN1,cy@x.example\n")
+    expect dry_run("day.log").exit_code == 1
+    letters = saved_letters()
+
+    // The relay takes a second to confirm each mail, and the signal comes while it holds one.
+    set_peer("relay", :slow(1s))
+    confirmed = each(0..3)
+    since = checkpoint()
+    process = start_command("{usual} day.log")
+    wait(1s * confirmed + 500ms)
+    process.signal(each(:kill, :term, :int))
+    wait(1h)
+
+    expect process.exit_code() is some(code) and code > 128
+    expect sent_letters(since) == letters[..=confirmed]
+    expect process.stdout() == letters[..confirmed].map(letter => "sent to {letter.to}\n").join("")
+    expect process.stderr() == "partial-digest: node N2 is in the logs but not in the roster\n"
   })
 }
 

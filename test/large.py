@@ -1,20 +1,25 @@
 #!/usr/bin/env python3
 """Runs the built program, $PROGRAM, on a large operator's day, and checks who is told of what.
-An argument sets the number of modems, each of which has four events."""
+An argument sets the number of modems, each of which has four events. A storm adds a tenth as
+many again, all of them reduced and on one node."""
 import collections
 import mailbox
 import os
-import re
 import subprocess
 import sys
 
 MODEMS = int(sys.argv[1]) if len(sys.argv) > 1 else 250_000
+STORM = range(MODEMS, MODEMS + MODEMS // 10)
 NODES, TECHNICIANS = 5000, 400
 LAST_EVENTS = ["0/32 status", "29/32 lost 3"] + ["32/32 restored 1,2"] * 8
 
 
+def node_of(modem):
+    return 7 if modem in STORM else modem % NODES
+
+
 def last_event(modem):
-    return LAST_EVENTS[modem // NODES % len(LAST_EVENTS)]
+    return LAST_EVENTS[1 if modem in STORM else modem // NODES % len(LAST_EVENTS)]
 
 
 with open("roster.csv", "w") as roster:
@@ -25,23 +30,35 @@ with open("roster.csv", "w") as roster:
 with open("day.log", "w") as log:
     for hour, event in [(20, None), (1, "32/32 status"), (9, "30/32 lost 2"), (8, "31/32 lost 1")]:
         log.writelines(
-            f"2027-01-06T{hour:02}:{modem % 60:02}:00Z N{modem % NODES} {modem:012x} "
+            f"2027-01-06T{hour:02}:{modem % 60:02}:00Z N{node_of(modem)} {modem:012x} "
             f"{event or last_event(modem)}\n"
-            for modem in range(MODEMS)
+            for modem in range(STORM.stop)
         )
 
 options = "--roster roster.csv --from noc@x.example --now 2027-01-06T23:00:00Z --dry-run out.mbox"
 subprocess.run([os.environ["PROGRAM"], *options.split(), "day.log"], check=True, timeout=300)
 
-expected = collections.defaultdict(list)
-for modem in range(MODEMS):
-    if last_event(modem).startswith("29/"):
-        expected[f"t{modem % NODES % TECHNICIANS}@x.example"].append(modem)
+on_node = collections.defaultdict(list)
+for modem in range(STORM.stop):
+    on_node[node_of(modem)].append(modem)
+
+
+def expected_section(node):
+    modems = on_node[node]
+    reduced = sorted((modem % 60, modem) for modem in modems if last_event(modem).startswith("29/"))
+    offline = sum(last_event(modem).startswith("0/") for modem in modems)
+    counts = f"{len(reduced)} reduced, {offline} offline, of {len(modems):,} modems"
+    yield ""
+    yield f"Node N{node}: {counts} in the logs"
+    for minute, modem in reduced:
+        hours, minutes = divmod(15 * 60 - minute, 60)
+        mac = modem.to_bytes(6, "big").hex(":")
+        yield f"  {mac}  29/32  for {hours}h {minutes:02}m  lost 1, 2, 3"
+
 
 mails = list(mailbox.mbox("out.mbox"))
-assert sorted(mail["To"] for mail in mails) == sorted(expected) and len(mails) == TECHNICIANS
-for mail in mails:
-    body = mail.get_payload(decode=True).decode()
-    macs = re.findall(r"^  (\S+)  29/32  for \d+h \d\dm  lost 1, 2, 3$", body, re.MULTILINE)
-    assert sorted(int(mac.replace(":", ""), 16) for mac in macs) == expected[mail["To"]]
-    assert body.count("\n  ") == len(macs)
+assert [mail["To"] for mail in mails] == [f"t{number}@x.example" for number in range(TECHNICIANS)]
+for number, mail in enumerate(mails):
+    nodes = range(number, NODES, TECHNICIANS)
+    expected = [line for node in nodes for line in expected_section(node)]
+    assert mail.get_payload(decode=True).decode().splitlines()[1:] == expected, mail["To"]

@@ -1,10 +1,12 @@
 #!/usr/bin/env python3
 """Runs the built program, $PROGRAM, against a small SMTP relay on the loopback address."""
 import base64
+import contextlib
 import email
 import email.policy
 import mailbox
 import os
+import signal
 import socket
 import ssl
 import subprocess
@@ -21,27 +23,31 @@ def text_of(mail):
 
 class Relay:
     """A recipient's name says how it's treated: `unknown` is refused, `busy` is put off once, and
-    the connection is cut before the mail for `cut` is confirmed."""
+    the connection is cut before the mail for `cut` is confirmed. `on_step` is called with the
+    name of each step, before the relay answers it."""
 
-    def __init__(self, tls=None):
+    def __init__(self, tls=None, on_step=lambda step: None):
         self.tls, self.mails, self.attempts, self.logins = tls, [], [], []
-        self.lines = []
+        self.lines, self.on_step = [], on_step
         self.listener = socket.create_server(("127.0.0.1", 0))
         self.address = f"localhost:{self.listener.getsockname()[1]}"
         threading.Thread(target=self.serve, daemon=True).start()
 
     def serve(self):
         while True:
-            self.talk(self.listener.accept()[0])
+            with contextlib.suppress(ConnectionError):  # The program was killed.
+                self.talk(self.listener.accept()[0])
 
     def talk(self, connection):
         def say(text):
             connection.sendall(text.encode() + b"\r\n")
 
         lines = connection.makefile("rb")
+        self.on_step("connect")
         say("220 ready")
         while line := lines.readline().decode().strip():
             verb = line.split()[0]
+            self.on_step(verb)
             if verb == "EHLO":
                 say("250-hello\r\n250-STARTTLS\r\n250 AUTH PLAIN" if self.tls else "250 hello")
             elif verb == "STARTTLS":
@@ -65,8 +71,11 @@ class Relay:
                 parts = []
                 while (part := lines.readline()) not in (b".\r\n", b""):
                     parts.append(part)
+                if not part:
+                    break  # A mail that lacks its final dot isn't delivered.
                 self.lines += parts
                 self.mails.append(parse(b"".join(part.removeprefix(b".") for part in parts)))
+                self.on_step("final dot")
                 if name == "cut":
                     break
                 say("250 queued")
@@ -171,9 +180,35 @@ def a_sent_mail_says_what_the_dry_run_says():
     assert any(line.startswith(b"..") for line in relay.lines), "no line needed its dot doubled"
 
 
+def a_killed_run_has_printed_who_was_mailed(step, stop_signal):
+    """Stops the program at one step of its second mail. Its output is a pipe, which is buffered."""
+    steps, started = [], threading.Event()
+
+    def stop_at_step(reached):
+        steps.append(reached)
+        if reached == step and steps.count(step) == 2:
+            started.wait(120)
+            program.send_signal(stop_signal)
+            program.wait(120)
+
+    relay = Relay(on_step=stop_at_step)
+    command = command_for([("N1", name) for name in ["ann", "bo", "cy"]], "--no-tls", "day.log")
+    with subprocess.Popen(command, env={"SMTP": relay.address}, stdout=subprocess.PIPE) as program:
+        started.set()
+        printed = program.stdout.read()
+
+    assert program.returncode == -stop_signal, (step, program.returncode)
+    assert printed == b"sent to ann@x.example\n", (step, printed)
+    assert relay.recipients() == (["ann", "bo"] if step == "final dot" else ["ann"]), step
+    assert all(text_of(mail).endswith("lost 17\n") for mail in relay.mails), step
+
+
 with open("day.log", "w") as log:
     log.write("2027-01-06T08:00:00Z N1 00:1a:2b:3c:4d:5e 31/32 lost 17\n")
 one_failure_costs_only_its_own_mail()
 tls_is_required_unless_turned_off()
 a_login_is_sent_over_tls()
 a_sent_mail_says_what_the_dry_run_says()
+for step in ["connect", "EHLO", "MAIL", "RCPT", "DATA", "final dot"]:
+    for stop_signal in [signal.SIGKILL, signal.SIGTERM]:
+        a_killed_run_has_printed_who_was_mailed(step, stop_signal)
