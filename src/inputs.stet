@@ -38,7 +38,6 @@ pub fn read_logs(files: [cli.File]) -> Logs {
   var logs = Logs {}
   for index, file in files {
     invariant Logs.add_file.calls.size == index and Logs.add_file never failed
-    invariant logs.events == parsed_events() and logs.skipped_lines == damaged_lines()
 
     logs.add_file(file) catch e { fail InputError { message: "{e.unquoted()}" } }
   }

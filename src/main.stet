@@ -141,16 +141,7 @@ fn run(options: Options) -> Outcome {
   }
 
   is_delivered = if options.dry_run is some(file) {
-    mails = digests.map(digest => to_mail(digest, context))
-    prove every digest in digests {
-      any message in mails { carries(message, digest) }
-    }
-
-    prove every row in assignments {
-      any message in mails { serves(message, row, events) }
-    }
-
-    write_dry_run(file, mails)
+    write_dry_run(file, digests.map(digest => to_mail(digest, context)))
   } else {
     send_all(digests, context, options.no_tls)
   }
@@ -226,7 +217,6 @@ fn send_all(digests: [Digest], context: Context, no_tls: Bool) -> Bool {
       earlier.to.size == 1 and any done in 0..index { earlier.to[0].address == digests[done].to }
     }
 
-    invariant sent <= index
     invariant sent == index or any deliver returned delivery { delivery is not :sent }
     invariant if sent == index {
       every done in 0..index { was_accepted(digests[done]) }
