@@ -63,6 +63,14 @@ claim before deliver(_, message) {
     }
 }
 
+claim before save_mailbox(_, mails, _) {
+  every i in 0..mails.size {
+    mails[i].to.size == 1 and every j in 0..i {
+      mails[j].to.size == 1 and identity(mails[j].to[0].address) != identity(mails[i].to[0].address)
+    }
+  }
+}
+
 // Only a dry run saves a mailbox, where it was asked to, and over a file that may be replaced.
 claim before save_mailbox(path, _, _) {
   last may_replace(path) returned true and any cli.read<Options> returned options {

@@ -251,6 +251,11 @@ test "whatever fails, nobody gets two mails, and a mail that's reported has arri
       expect copies <= 1
       if result.exit_code == 0 or result.stdout.contains("sent to {address}") { expect copies == 1 }
       if result.stderr.contains("not sent to {address}") { expect copies == 0 }
+
+      // The engineer can tell whom a second run has to mail.
+      if result.exit_code == 3 {
+        expect (result.stdout + result.stderr).count("to {address}") == 1
+      }
     }
   })
 }
