@@ -110,3 +110,11 @@ spec fn did_a_delivery_fail() -> Bool {
     or save_mailbox failed _
     or any deliver returned delivery { delivery is not :sent }
 }
+
+spec fn was_something_refused(options: Options) -> Bool {
+  smtp.Address.parse(options.sender) is none
+    or read_roster failed _
+    or read_logs failed _
+    or open_relay failed _
+    or may_replace returned false
+}

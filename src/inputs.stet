@@ -9,6 +9,14 @@ pub data InputError { message: Text }
 pub data Logs { events: List<Event> = [], skipped_lines: Size = 0 }
 
 pub fn read_roster(file: cli.File) -> List<Assignment> {
+  // The rows are all that the parser found in the whole of this file.
+  claim if succeeds {
+    any io.read_text(path, _) returned text {
+      identical(path, file.path())
+        and any parse_roster(parsed) returned rows { parsed == text and identical(rows, result) }
+    }
+  }
+
   parse_roster(io.read_text(file.path())) catch e {
     message = match e {
       io.Error(reason) => "{reason.unquoted()}"
@@ -53,6 +61,8 @@ pub fn read_logs(files: [cli.File]) -> Logs {
 fn Logs.add_file(edit self, file: cli.File) {
   claim @events == old @events + parsed_events()
   claim @skipped_lines == old @skipped_lines + damaged_lines()
+  claim before io.reader(path) { identical(path, file.path()) }
+  claim if succeeds { io.Reader.each_line returned _ }
 
   var line_number = 0
   io.reader(file.path()).each_line(line => {

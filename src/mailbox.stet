@@ -9,6 +9,10 @@ const dry_run_sender = "dry-run"
 
 // Replaces the file, all or nothing. Check `may_replace` first.
 pub fn save_mailbox(path: Path, mails: [smtp.Mail], now: Moment) {
+  claim never uses files except [io.save_with]
+  claim before io.save_with(saved, _, _) { identical(saved, path) }
+  claim if succeeds { io.save_with returned _ }
+
   io.save_with(path, add => {
     for mail in mails { add(entry_for(mail, now, "{uuid.v4(Random.bytes(16))}")) }
   })

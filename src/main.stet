@@ -105,6 +105,14 @@ fn main() -> u8 {
   // Exit code 2 means that nothing was sent or written.
   claim if result == 2 { mail.send never called and save_mailbox never called }
 
+  // It takes an option, a setting or an input that was refused, so main can't just give up.
+  claim if result == 2 {
+    cli.read<Options> failed _
+      or any cli.read<Options> returned options { was_something_refused(options) }
+  }
+
+  claim result <= 3 or cli.read<Options> failed _
+
   // Exit code 3 means that a delivery really went wrong.
   claim if result == 3 { cli.read<Options> failed _ or did_a_delivery_fail() }
 
@@ -124,6 +132,7 @@ fn run(options: Options) -> Outcome {
   claim if succeeds and result is :not_all_delivered { did_a_delivery_fail() }
   claim if succeeds { result is not :not_started }
   claim if fails { mail.send never called and save_mailbox never called }
+  claim if fails { was_something_refused(options) }
   claim before deliver(_, _) { were_missing_nodes_reported() }
 
   sender = smtp.Address.parse(options.sender)
@@ -193,7 +202,7 @@ fn write_dry_run(file: cli.File, mails: [smtp.Mail]) -> Bool {
   }
 
   claim if succeeds and not result { may_replace failed _ or save_mailbox failed _ }
-  claim if fails { save_mailbox never called }
+  claim if fails { may_replace returned false and save_mailbox never called }
 
   {
     if not may_replace(file.path()) {
@@ -217,6 +226,12 @@ fn send_all(digests: [Digest], context: Context, no_tls: Bool) -> Bool {
   claim if succeeds and result {
     every digest in digests { was_accepted(digest) }
   }
+
+  claim if succeeds and not result {
+    any deliver returned delivery { delivery is not :sent }
+  }
+
+  claim if fails { open_relay failed _ and mail.send never called }
 
   relay = open_relay(no_tls)
   var sent = 0

@@ -103,6 +103,7 @@ fn node_heading(section: Section) -> Text {
 
 fn longest_first(listed: [Modem]) -> List<Modem> {
   claim is_permutation(result, listed)
+  claim every i in 1..result.size { result[i - 1].since <= result[i].since }
   claim every modem in listed {
     any sorted in result { sorted.last == modem.last }
   }
