@@ -18,6 +18,7 @@
 5. A technician's mail covers the nodes that the roster gives them, and no others.
 6. The engineer is told of every node that's in the logs but not in the roster.
 7. A dry run mails nobody.
+8. A run that exits with 0 or 1 has sent or written every technician's digest, whole.
 
 ## Other rules that a user would notice
 - A modem's last known state is its event with the latest time. In a tie, the later line wins, with
@@ -41,3 +42,5 @@
 - One refused mail doesn't stop the others. If the relay itself is down or refuses the login, the run
   stops and names everyone who wasn't mailed.
 - A dry run replaces its mailbox, and refuses a file that's neither empty nor an earlier dry run's.
+- If standard output can't be written, as on a full disk, the digests are still delivered, and a run
+  that would have exited with 0 exits with 101.
