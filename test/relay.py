@@ -23,8 +23,8 @@ def text_of(mail):
 
 class Relay:
     """A recipient's name says how it's treated: `unknown` is refused, `busy` is put off once, and
-    the connection is cut before the mail for `cut` is confirmed. `on_step` is called with the
-    name of each step, before the relay answers it."""
+    the connection is cut before the mail for `cut` is confirmed. Mail for `outsider` needs a login.
+    `on_step` is called with the name of each step, before the relay answers it."""
 
     def __init__(self, tls=None, on_step=lambda step: None):
         self.tls, self.mails, self.attempts, self.logins = tls, [], [], []
@@ -62,6 +62,8 @@ class Relay:
                 self.attempts.append(name)
                 if name == "unknown":
                     say("550 5.1.1 no such user")
+                elif name == "outsider":
+                    say("530 5.7.0 authentication required")
                 elif name == "busy" and self.attempts.count(name) == 1:
                     say("451 4.3.0 try later")
                 else:
@@ -113,6 +115,16 @@ def one_failure_costs_only_its_own_mail():
     assert relay.attempts == ["unknown", "cut", "busy", "busy", "ann"], relay.attempts
     assert relay.recipients() == ["cut", "busy", "ann"]
     assert "00:1a:2b:3c:4d:5e  31/32  for 15h 00m  lost 17" in relay.mails[-1].get_content()
+
+
+def a_recipient_who_needs_a_login_does_not_stop_the_others():
+    relay = Relay()
+    result = run(["ann", "outsider", "cy"], "--no-tls", SMTP=relay.address)
+    assert result.returncode == 3 and relay.recipients() == ["ann", "cy"], result
+    assert result.stderr == (
+        "partial-digest: not sent to outsider@x.example: "
+        "the relay said 530 5.7.0 authentication required\n"
+    ), result
 
 
 def tls_is_required_unless_turned_off():
@@ -206,6 +218,7 @@ def a_killed_run_has_printed_who_was_mailed(step, stop_signal):
 with open("day.log", "w") as log:
     log.write("2027-01-06T08:00:00Z N1 00:1a:2b:3c:4d:5e 31/32 lost 17\n")
 one_failure_costs_only_its_own_mail()
+a_recipient_who_needs_a_login_does_not_stop_the_others()
 tls_is_required_unless_turned_off()
 a_login_is_sent_over_tls()
 a_sent_mail_says_what_the_dry_run_says()
