@@ -40,6 +40,19 @@ spec fn was_accepted(digest: Digest) -> Bool {
   any mail.send(_, message, _) returned :accepted(_) { carries(message, digest) }
 }
 
+// True if the mail library was given a mail for each row's technician, whatever came of it.
+spec fn was_everyone_tried() -> Bool {
+  any read_roster returned rows {
+    every row in rows { was_tried(row.address) }
+  }
+}
+
+spec fn was_tried(technician: smtp.Address) -> Bool {
+  any mail.send(_, message, _) returned _ {
+    message.to.size == 1 and identity(message.to[0].address) == identity(technician)
+  }
+}
+
 // True if the mail goes to the row's technician, and shows each reduced modem on the row's node.
 spec fn serves(message: smtp.Mail, row: Assignment, events: [Event]) -> Bool {
   opaque

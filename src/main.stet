@@ -13,7 +13,7 @@ import ./inputs { InputError, Logs, read_logs, read_roster }
 import ./mailbox { may_replace, save_mailbox }
 import ./modems { is_last_known }
 import ./nodes { report_events }
-import ./relay { deliver, open_relay }
+import ./relay { deliver, did_the_relay_fail_everyone, open_relay }
 import ./roster { Assignment, identity, unrostered_nodes }
 import ./wording { Context, carries, shows, to_mail }
 
@@ -116,6 +116,9 @@ fn main() -> u8 {
   // Exit code 3 means that a delivery really went wrong.
   claim if result == 3 { cli.read<Options> failed _ or did_a_delivery_fail() }
 
+  // Trouble with one technician's mail never costs another theirs.
+  claim not open_relay returned _ or was_everyone_tried() or did_the_relay_fail_everyone()
+
   options = cli.read<Options>("partial-digest") catch e { return cli.report(e) }
   outcome = run(options) catch InputError(e) {
     warn(e.message)
@@ -130,6 +133,7 @@ fn run(options: Options) -> Outcome {
   claim not read_logs returned _ or were_missing_nodes_reported()
   claim if succeeds and result is :delivered { were_inputs_sound() }
   claim if succeeds and result is :not_all_delivered { did_a_delivery_fail() }
+  claim not open_relay returned _ or was_everyone_tried() or did_the_relay_fail_everyone()
   claim if succeeds { result is not :not_started }
   claim if fails { mail.send never called and save_mailbox never called }
   claim if fails { was_something_refused(options) }
@@ -231,7 +235,13 @@ fn send_all(digests: [Digest], context: Context, no_tls: Bool) -> Bool {
     any deliver returned delivery { delivery is not :sent }
   }
 
-  claim if fails { open_relay failed _ and mail.send never called }
+  claim if succeeds {
+    did_the_relay_fail_everyone() or every digest in digests { was_tried(digest.to) }
+  }
+
+  claim if fails {
+    open_relay failed _ and open_relay never returned _ and mail.send never called
+  }
 
   relay = open_relay(no_tls)
   var sent = 0
@@ -240,6 +250,7 @@ fn send_all(digests: [Digest], context: Context, no_tls: Bool) -> Bool {
       earlier.to.size == 1 and any done in 0..index { earlier.to[0].address == digests[done].to }
     }
 
+    invariant every done in 0..index { was_tried(digests[done].to) }
     invariant sent == index or any deliver returned delivery { delivery is not :sent }
     invariant if sent == index {
       every done in 0..index { was_accepted(digests[done]) }

@@ -45,6 +45,10 @@ pub fn deliver(relay: mail.Relay, message: smtp.Mail) -> Delivery {
     any mail.send(_, sending, _) returned :accepted(_) { identical(sending, message) }
   }
 
+  // Every mail is tried, and the run is given up only for trouble that can't be this mail's own.
+  claim any mail.send(_, sending, _) returned _ { identical(sending, message) }
+  claim if result is :relay_failed(_) { did_the_relay_fail_everyone() }
+
   var retries = backoff.Backoff.new(max_attempts: 3, first_delay: 5s)
   loop {
     match mail.send(relay, message, mail.Options {}) {
@@ -54,6 +58,15 @@ pub fn deliver(relay: mail.Relay, message: smtp.Mail) -> Delivery {
       :rejected(receipt) => return given_up(receipt)
       :retry(receipt) => if not retries.wait() { return given_up(receipt) }
     }
+  }
+}
+
+// True if the relay failed before it had got to whom a mail was for, or what it said.
+pub spec fn did_the_relay_fail_everyone() -> Bool {
+  any mail.send returned answer {
+    answer is :rejected(receipt) | :retry(receipt)
+      and receipt.is_server_fault
+      and receipt.stage is not :recipients | :data | :body | :end_of_data | :accepted
   }
 }
 
