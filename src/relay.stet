@@ -71,7 +71,11 @@ pub spec fn did_the_relay_fail_everyone() -> Bool {
 }
 
 fn given_up(receipt: mail.Receipt) -> Delivery {
-  if receipt.is_server_fault { :relay_failed(reason(receipt)) } else { :not_sent(reason(receipt)) }
+  // The library also blames the relay if it wants a login for just some recipients.
+  is_before_recipient =
+    receipt.stage is :connect | :greeting | :hello | :tls | :sign_in | :reset | :sender
+  if receipt.is_server_fault and is_before_recipient { return :relay_failed(reason(receipt)) }
+  :not_sent(reason(receipt))
 }
 
 fn reason(receipt: mail.Receipt) -> Text {
