@@ -125,6 +125,7 @@ def a_recipient_who_needs_a_login_does_not_stop_the_others():
         "partial-digest: not sent to outsider@x.example: "
         "the relay said 530 5.7.0 authentication required\n"
     ), result
+    assert relay.attempts == ["ann", "outsider", "cy"], relay.attempts
 
 
 def tls_is_required_unless_turned_off():
@@ -149,7 +150,7 @@ def a_login_is_sent_over_tls():
 
     result = run(["ann", "bo"], SMTP_LOGIN="noc:wrong@localhost", **settings)
     assert result.returncode == 3 and result.stderr.count("not sent to") == 2, result
-    assert len(relay.logins) == 3 and "wrong" not in result.stderr, (relay.logins, result)
+    assert len(relay.logins) == 1 and "wrong" not in result.stderr, (relay.logins, result)
     assert "signing in to the relay failed" in result.stderr, result
 
     result = run(["ann", "bo"], SMTP_LOGIN="noc:right@localhost", **settings)
