@@ -39,6 +39,11 @@ pub fn deliver(relay: mail.Relay, message: smtp.Mail) -> Delivery {
     every mail.send returned earlier { earlier is :retry(_) }
   }
 
+  // Whatever the relay has refused for good, with a 5xx reply, it isn't asked again.
+  claim before mail.send(_, _, _) {
+    every mail.send returned earlier { earlier is :retry(receipt) and receipt.code < 500 }
+  }
+
   claim before mail.send(_, sending, _) { identical(sending, message) }
   claim (result is :sent) == any mail.send returned answer { answer is :accepted(_) }
   claim if result is :sent {
