@@ -39,8 +39,9 @@
   times and its subject's date are in UTC.
 - A mail that certainly wasn't delivered, and that the relay didn't refuse for good, gets three tries
   over some seconds. One that may have been delivered is reported, and is never sent again.
-- One refused mail doesn't stop the others. If the relay itself is down or refuses the login, the run
-  stops and names everyone who wasn't mailed.
+- One refused mail doesn't stop the others. If the relay itself is down, refuses the login, or wants
+  one before it hears of any recipient, the run stops and names everyone who wasn't mailed. A login
+  that's refused for good is tried only once.
 - A dry run replaces its mailbox, and refuses a file that's neither empty nor an earlier dry run's.
 - If standard output can't be written, as on a full disk, the digests are still delivered, and a run
   that would have exited with 0 exits with 101.

@@ -61,6 +61,8 @@ pub fn deliver(relay: mail.Relay, message: smtp.Mail) -> Delivery {
       :partly_accepted(_) => panic("a digest has only one recipient")
       :outcome_unknown(receipt) => return :unknown(reason(receipt))
       :rejected(receipt) => return given_up(receipt)
+      // The library's :retry includes a refused login, and repeating that could lock the account.
+      :retry(receipt) if receipt.code >= 500 => return given_up(receipt)
       :retry(receipt) => if not retries.wait() { return given_up(receipt) }
     }
   }

@@ -26,9 +26,9 @@ class Relay:
     the connection is cut before the mail for `cut` is confirmed. Mail for `outsider` needs a login.
     `on_step` is called with the name of each step, before the relay answers it."""
 
-    def __init__(self, tls=None, on_step=lambda step: None):
+    def __init__(self, tls=None, on_step=lambda step: None, sender_reply="250 ok"):
         self.tls, self.mails, self.attempts, self.logins = tls, [], [], []
-        self.lines, self.on_step = [], on_step
+        self.lines, self.on_step, self.sender_reply = [], on_step, sender_reply
         self.listener = socket.create_server(("127.0.0.1", 0))
         self.address = f"localhost:{self.listener.getsockname()[1]}"
         threading.Thread(target=self.serve, daemon=True).start()
@@ -57,6 +57,8 @@ class Relay:
             elif verb == "AUTH":
                 self.logins.append(base64.b64decode(line.split()[2]))
                 say("235 welcome" if self.logins[-1] == b"\0noc\0right" else "535 no")
+            elif verb == "MAIL":
+                say(self.sender_reply)
             elif verb == "RCPT":
                 name = line.split("<")[1].split("@")[0]
                 self.attempts.append(name)
@@ -126,6 +128,14 @@ def a_recipient_who_needs_a_login_does_not_stop_the_others():
         "the relay said 530 5.7.0 authentication required\n"
     ), result
     assert relay.attempts == ["ann", "outsider", "cy"], relay.attempts
+
+
+def a_relay_that_needs_a_login_for_any_mail_is_asked_once():
+    steps = []
+    relay = Relay(on_step=steps.append, sender_reply="530 5.7.0 authentication required")
+    result = run(["ann", "bo"], "--no-tls", SMTP=relay.address)
+    assert result.returncode == 3 and result.stderr.count("not sent to") == 2, result
+    assert steps.count("connect") == 1, steps
 
 
 def tls_is_required_unless_turned_off():
@@ -220,6 +230,7 @@ with open("day.log", "w") as log:
     log.write("2027-01-06T08:00:00Z N1 00:1a:2b:3c:4d:5e 31/32 lost 17\n")
 one_failure_costs_only_its_own_mail()
 a_recipient_who_needs_a_login_does_not_stop_the_others()
+a_relay_that_needs_a_login_for_any_mail_is_asked_once()
 tls_is_required_unless_turned_off()
 a_login_is_sent_over_tls()
 a_sent_mail_says_what_the_dry_run_says()
