@@ -50,3 +50,9 @@ test "channels that don't match the counts aren't passed off as exact" {
   expect lost_channels(modem_after("08:00 N1 a 5/8 lost 7")) == "7 and 2 unnamed channels"
   expect lost_channels(modem_after("08:00 N1 a 7/8 lost 2,3")) == "1 of 2, 3"
 }
+
+test "a start that was only noticed later isn't passed off as exact" {
+  before = each("00:00 N1 a 8/8 status", "00:00 N1 a 0/8 status")
+  noticed = each("22:00 N1 a 5/8 status", "22:00 N1 a 5/8 lost 1", "22:00 N1 a 5/8 restored 1")
+  expect mail_for([before, noticed]).text.contains("  5/8  for at least 1h 00m  ")
+}
