@@ -1,3 +1,4 @@
+import ./events { Change }
 import ./samples { at, events_of }
 
 fn only_modem(lines: [Str]) -> Modem {
@@ -49,4 +50,61 @@ test "the service at each edge of the counts" {
   counts: [Str] = ["0/0", "0/8", "1/8", "7/8", "8/8", "9/8", "1/0"]
   expect counts.map(each => service_after(events_of(["08:00 N1 a {each} status"])[0]))
     == [:offline, :offline, :reduced, :reduced, :full, :full, :full]
+}
+
+// What really happens to a modem with three channels. A change may be logged as it happens, be
+// noticed by a status line a minute later, or be missed.
+type Channels = Int where 0 <= it <= 0b111  // Each channel is a bit.
+type Logging = logged | noticed | missed
+data Step { channels: Channels, is_loss: Bool, logging: Logging }
+
+fn channels_in(bits: Channels) -> List<Channel> {
+  all: List<Channel> = [0, 1, 2]
+  all.filter(channel => (bits >> channel) & 1 == 1)
+}
+
+fn is_partial(working: Channels) -> Bool { 0 < working < 0b111 }
+
+// Returns the modem's log, and each time at which its reduced bonding really began.
+fn live_through(first: Channels, steps: [Step]) -> (List<Event>, List<Moment>) {
+  var working = first, events = List<Event>(), starts = List<Moment>()
+  for index, step in steps {
+    now = at("00:00") + 2m * index
+    changed = step.channels & if step.is_loss { working } else { 0b111 - working }
+    if not is_partial(working) and is_partial(working ^ changed) { starts.push(now) }
+    working ^= changed
+
+    bonded = channels_in(working).size
+    poll = Event { at: now + 1m, node: "N1", mac: 1, bonded, provisioned: 3, change: :status }
+    named = channels_in(changed)
+    change: Change = if step.is_loss { :lost(named) } else { :restored(named) }
+    match step.logging {
+      :logged if changed != 0 => events.push(Event { ..poll, at: now, change })
+      :logged | :noticed => events.push(poll)
+      :missed => {}
+    }
+  }
+
+  (events, starts)
+}
+
+test "a start that's given as exact is when reduced bonding really began" (
+  first: Channels,
+  steps: List<Step>,
+) {
+  (events, starts) = live_through(first, steps)
+  for _, modem in replay(events) {
+    if service_after(modem.last) is :reduced and modem.is_start_logged {
+      expect starts.has(modem.since)
+    }
+  }
+}
+
+test "if every change is logged, the start is exact" (first: Channels, steps: List<Step>) {
+  (events, starts) = live_through(first, steps.map(step => Step { ..step, logging: :logged }))
+  for _, modem in replay(events) {
+    if service_after(modem.last) is :reduced and starts.last() is some(start) {
+      expect modem.is_start_logged and modem.since == start
+    }
+  }
 }
