@@ -27,6 +27,8 @@
 - Node names have to match the roster's exactly, including their case.
 - A modem's lost channels are those lost and not restored since it last had full bonding. The counts
   overrule them, so if the logs name more than are missing, the digest says "lost 1 of 2, 3".
+- A duration is exact if the stretch's first line lost every channel that's missing, or restored every
+  one that's bonded. Otherwise, as when a `status` line is the first to show it, it's "at least".
 - A damaged log line is reported and skipped, and every digest says that it may be incomplete. If
   there are damaged lines and no good ones, the run stops. An empty log is a quiet day. A node that
   only damaged lines name is not checked against the roster.

@@ -242,7 +242,9 @@ fn expected_listing(history: [Reading]) -> (Int, Text) {
   var start = history.size - 1
   while start > 0 and history[start - 1].is_reduced() { start -= 1 }
   first = history[start]
-  is_exact = start > 0 or lost_in(history[..1]).size >= first.provisioned - first.bonded
+  changed = Set.of(first.channels).size
+  is_exact = (first.kind is :lost and first.bonded + changed >= first.provisioned)
+    or (first.kind is :restored and first.bonded - changed <= 0)
   age = ages[first.time]
   (hours, minutes) = (age / 3_600_000, age / 60_000 % 60)
   span = if hours == 0 { "{minutes}m" } else { "{hours}h {minutes.zero_pad(2)}m" }

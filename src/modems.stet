@@ -11,8 +11,8 @@ pub fn service_after(event: Event) -> Service {
 pub data Modem {
   // The latest event, which gives the modem's node and its counts.
   last: Event,
-  // When the modem's current service began. If the logs don't show it beginning, this is the time
-  // of the modem's first event, and `is_start_logged` is false.
+  // When the logs first show the modem's current service. If that's reduced bonding, it may have
+  // begun earlier, unless `is_start_logged`.
   since: Moment,
   is_start_logged: Bool,
   // The channels that were lost, and not restored, since the modem last had full bonding.
@@ -69,18 +69,25 @@ pub spec fn is_last_known(event: Event, events: [Event]) -> Bool {
 }
 
 fn first_seen(event: Event) -> Modem {
-  var modem = Modem { last: event, since: event.at, is_start_logged: false, lost: Set() }
+  var modem = Modem { last: event, since: event.at, is_start_logged: is_start(event), lost: Set() }
   modem.track_channels(event)
-
-  // If this event lost every channel that's missing, the modem had full bonding until then.
-  modem.is_start_logged = modem.lost.size >= event.provisioned - event.bonded
   modem
+}
+
+// True if the modem had full bonding or none until this event, because the event lost every channel
+// that's missing, or restored every one that's bonded.
+fn is_start(event: Event) -> Bool {
+  match event.change {
+    :status => false
+    :lost(channels) => Set.of(channels).size >= event.provisioned - event.bonded
+    :restored(channels) => Set.of(channels).size >= event.bonded
+  }
 }
 
 fn Modem.apply(edit self, event: Event) {
   if service_after(event) != service_after(@last) {
     @since = event.at
-    @is_start_logged = true
+    @is_start_logged = is_start(event)
   }
 
   @last = event

@@ -29,7 +29,7 @@ test "going offline restarts the time, and keeps the channels" {
   expect modem.since == at("10:00")
 }
 
-test "a first event shows the start only if it lost all that's missing" {
+test "a first loss shows the start only if it lost all that's missing" {
   expect only_modem(["08:00 N1 a 6/8 lost 1,2"]).is_start_logged
   expect not only_modem(["08:00 N1 a 6/8 lost 1"]).is_start_logged
   expect not only_modem(["08:00 N1 a 6/8 lost 1,1"]).is_start_logged
