@@ -125,6 +125,17 @@ test "a damaged line is reported, and the rest are used" with scenarios {
   })
 }
 
+test "a node that isn't in the roster is reported even if its only line is damaged" with scenarios {
+  with_tool(() => {
+    write_file("more.log", log_of(["08:00 N9 d 7/8 rebooted"]))
+    expect dry_run("day.log more.log").stderr.lines() == [
+      "more.log:1: skipped: expected an event such as status, lost 17,18 or restored 17",
+      "partial-digest: node N9 is in the logs but not in the roster",
+      "partial-digest: skipped 1 damaged line",
+    ]
+  })
+}
+
 test "an event in the future counts, and is reported" with scenarios {
   with_tool(() => {
     write_file("more.log", "9999-12-31T23:59:59Z N2 00:00:00:00:00:0c 3/4 lost 1\n")
