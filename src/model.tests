@@ -30,13 +30,27 @@ data Reading {
   spelling: Small,  // This chooses the time zone, and the form of the MAC address.
 }
 
-table Damage | counts_and_event: Str | message: Str {
-  cut_short  | "1/"                  | "expected TIME NODE MODEM BONDED/PROVISIONED EVENT"
-  bad_counts | "-1/2 status"         | "expected channel counts such as 30/32"
-  bad_event  | "1/2 lost 1,"         | "expected an event such as status, lost 17,18 or restored 17"
+// Each is a damaged line, whose TIME, NODE and MAC are sound. A name that the line ends in may have
+// been cut short, so it isn't taken for a node.
+table Damage    | line: Str                      | names_node: Bool | message: Str {
+  cut_in_node   | "TIME NODE"                    | false            | bad_layout
+  cut_in_mac    | "TIME NODE 00:0"               | true             | bad_layout
+  cut_in_counts | "TIME NODE MAC 1/"             | true             | bad_layout
+  no_node       | "TIME MAC 1/2 status"          | false            | bad_layout
+  prose         | "restarted NODE today"         | false            | bad_layout
+  bad_time      | "23:00 NODE MAC 1/2 status"    | true             | bad_clock
+  bad_mac       | "TIME NODE modem-1 1/2 status" | true             | bad_modem
+  bad_counts    | "TIME NODE MAC -1/2 status"    | true             | bad_numbers
+  bad_event     | "TIME NODE MAC 1/2 lost 1,"    | true             | bad_change
 }
 
-type Line = event(Reading) | damaged(Damage) | comment | blank
+const bad_layout = "expected TIME NODE MODEM BONDED/PROVISIONED EVENT"
+const bad_clock = "expected a time such as 2027-01-06T08:15:00Z"
+const bad_modem = "expected a MAC address such as 00:1a:2b:3c:4d:5e"
+const bad_numbers = "expected channel counts such as 30/32"
+const bad_change = "expected an event such as status, lost 17,18 or restored 17"
+
+type Line = event(Reading) | damaged(Damage, NodeId) | comment | blank
 data LogFile { lines: List<Line>, has_cr_lf: Bool, has_final_newline: Bool }
 type LogFiles = List<LogFile> where 1 <= it.size <= 3
 data Row { node: NodeId, technician: Small, is_upper_case: Bool }
@@ -71,7 +85,10 @@ pub fn busy_day(seed: u32) -> Day {
 }
 
 fn random_line(edit rng: random.Rng, modem_count: Int, max_count: Int) -> Line {
-  if rng.below(100) == 0 { return :damaged(Damage.all[rng.below(Damage.all.size)]) }
+  if rng.below(100) == 0 {
+    return :damaged(Damage.all[rng.below(Damage.all.size)], rng.below(5))
+  }
+
   var channels = List<Count>()
   for _ in 0..=rng.below(4) { channels.push(rng.below(13)) }
   :event(Reading {
@@ -101,7 +118,10 @@ fn LogFile.written(self) -> Text {
   newline = if @has_cr_lf { "\r\n" } else { "\n" }
   lines = @lines.map(line => match line {
     :event(reading) => reading.written()
-    :damaged(damage) => "2027-01-06T23:00:00Z N7 {mac_of(0)} {damage.counts_and_event}"
+    :damaged(damage, node) => damage.line
+      .replace("TIME", "2027-01-06T23:00:00Z")
+      .replace("NODE", node_names[node])
+      .replace("MAC", mac_of(0))
     :comment => "# 2027-01-06T23:00:00Z N1 {mac_of(0)} 1/2 status"
     :blank => ""
   })
@@ -134,6 +154,14 @@ fn Row.address(self) -> Text {
 
 fn Reading.is_reduced(self) -> Bool { 0 < @bonded and @bonded < @provisioned }
 
+fn Line.names(self, node: Int) -> Bool {
+  match self {
+    :event(reading) => reading.node == node
+    :damaged(damage, named) => damage.names_node and named == node
+    :comment | :blank => false
+  }
+}
+
 fn Day.readings(self) -> List<Reading> {
   @logs.flat_map(log => log.lines.filter_map(line => if line is :event(it) {
     some(it)
@@ -143,7 +171,7 @@ fn Day.readings(self) -> List<Reading> {
 }
 
 fn Day.damaged_count(self) -> Int {
-  @logs.sum(log => log.lines.count(line => line is :damaged(_)))
+  @logs.sum(log => log.lines.count(line => line is :damaged(_, _)))
 }
 
 pub fn Day.is_refused(self) -> Bool { @readings().is_empty() and @damaged_count() > 0 }
@@ -155,7 +183,7 @@ pub fn Day.expected_warnings(self) -> Text {
   var text = ""
   for log_index, log in @logs {
     for index, line in log.lines {
-      :damaged(damage) = line else continue
+      :damaged(damage, _) = line else continue
       text.add("{log_name(log_index)}:{index + 1}: skipped: {damage.message}\n")
     }
   }
@@ -166,7 +194,8 @@ pub fn Day.expected_warnings(self) -> Text {
 
   readings = @readings()
   for node, name in node_names {
-    if readings.any(reading => reading.node == node) and not @rows.any(row => row.node == node) {
+    if @logs.any(log => log.lines.any(line => line.names(node)))
+        and not @rows.any(row => row.node == node) {
       text.add("partial-digest: node {name} is in the logs but not in the roster\n")
     }
   }
