@@ -3,7 +3,7 @@
 ## Open questions
 - **What is the operator's line format?** SPEC.md names it but gives no description or sample, so
   the tool reads a format of our own, which README.md describes. Check it against a real log before
-  the first run. Only `parse_event` in src/events.stet knows how a line is laid out.
+  the first run. Only src/events.stet knows how a line is laid out.
 - **Does going offline restart "how long it has been reduced"?** We say yes: the time counts from
   the start of the modem's latest unbroken stretch of reduced bonding.
 - **Should a modem that was reduced yesterday, and logged nothing today, be listed?** The tool knows
@@ -30,8 +30,9 @@
 - A duration is exact if the stretch's first line lost every channel that's missing, or restored every
   one that's bonded. Otherwise, as when a `status` line is the first to show it, it's "at least".
 - A damaged log line is reported and skipped, and every digest says that it may be incomplete. If
-  there are damaged lines and no good ones, the run stops. An empty log is a quiet day. A node that
-  only damaged lines name is not checked against the roster.
+  there are damaged lines and no good ones, the run stops. An empty log is a quiet day.
+- A damaged line's node is checked against the roster too, if a MAC address follows it, or if it
+  stands between a time and another word.
 - An event that's dated after `--now` still counts, and is reported. A modem whose reduced bonding
   begins then is listed "for an unknown time".
 - Any mistake in the roster stops the run.

@@ -93,12 +93,14 @@ proof fn carried_digest_serves(
 spec fn were_missing_nodes_reported() -> Bool {
   any read_roster returned rows {
     any read_logs returned logs {
-      every event in logs.events {
-        is_rostered(event.node, rows)
-          or was_warned("node {event.node} is in the logs but not in the roster")
-      }
+      (every event in logs.events { is_rostered_or_reported(event.node, rows) })
+        and every node in logs.skipped_nodes { is_rostered_or_reported(node, rows) }
     }
   }
+}
+
+spec fn is_rostered_or_reported(node: Str, rows: [Assignment]) -> Bool {
+  is_rostered(node, rows) or was_warned("node {node} is in the logs but not in the roster")
 }
 
 spec fn was_warned(warning: Str) -> Bool {

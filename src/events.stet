@@ -56,6 +56,16 @@ pub fn parse_event(line: [u8]) -> Event? {
   }
 }
 
+// Returns the node of a line that `parse_event` refused, if the words around it show that it is
+// one. A name that the line ends in may have been cut short.
+pub fn node_in_damaged(line: [u8]) -> Node? {
+  [at, node, mac, ..] = line.words().list() else return none
+  name = try node.utf8()
+  is_before_modem = parse_mac(mac.utf8_lossy()) is not none
+  is_after_time = time.parse(at) is not none and parse_mac(name) is none
+  if is_before_modem or is_after_time { Node.of(name) } else { none }
+}
+
 fn parse_number(digits: Str) -> Count? { Count.of(try digits.parse_digits(10)) }
 
 fn parse_change(words: [Str]) -> Change? {

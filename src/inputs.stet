@@ -2,11 +2,17 @@
 import cli
 import io
 import system
-import ./events { Event, LineProblem, parse_event }
+import ./events { Event, LineProblem, Node, node_in_damaged, parse_event }
 import ./roster { Assignment, RosterError, parse_roster }
 
 pub data InputError { message: Text }
-pub data Logs { events: List<Event> = [], skipped_lines: Size = 0 }
+
+pub data Logs {
+  events: List<Event> = [],
+  skipped_lines: Size = 0,
+  // The node of each skipped line that names one.
+  skipped_nodes: List<Node> = [],
+}
 
 pub fn read_roster(file: cli.File) -> List<Assignment> {
   // The rows are all that the parser found in the whole of this file.
@@ -43,6 +49,8 @@ pub fn read_logs(files: [cli.File]) -> Logs {
     result.events == parsed_events() and result.skipped_lines == damaged_lines()
   }
 
+  claim if succeeds { result.skipped_nodes == damaged_nodes() }
+
   var logs = Logs {}
   for index, file in files {
     invariant Logs.add_file.calls.size == index and Logs.add_file never failed
@@ -61,6 +69,7 @@ pub fn read_logs(files: [cli.File]) -> Logs {
 fn Logs.add_file(edit self, file: cli.File) {
   claim @events == old @events + parsed_events()
   claim @skipped_lines == old @skipped_lines + damaged_lines()
+  claim @skipped_nodes == old @skipped_nodes + damaged_nodes()
   claim before io.reader(path) { identical(path, file.path()) }
   claim if succeeds { io.Reader.each_line returned _ }
 
@@ -70,6 +79,7 @@ fn Logs.add_file(edit self, file: cli.File) {
     parsed = parse_event(line) catch LineProblem(problem) {
       Log.line(system.unquoted_line("{file.text()}:{line_number}: skipped: {problem.message}"))
       @skipped_lines += 1
+      if node_in_damaged(line) is some(node) { @skipped_nodes.push(node) }
       return
     }
 
@@ -79,3 +89,7 @@ fn Logs.add_file(edit self, file: cli.File) {
 
 spec fn parsed_events() -> [Event] { parse_event.calls.filter_map(call => call.result else none) }
 spec fn damaged_lines() -> Int { parse_event.calls.count(call => call.result is none) }
+
+spec fn damaged_nodes() -> [Node] {
+  node_in_damaged.calls.filter_map(call => call.result else none)
+}

@@ -181,9 +181,13 @@ fn warnings_about(logs: Logs, assignments: [Assignment], now: Moment) -> List<Te
       or result.has("node {event.node} is in the logs but not in the roster")
   }
 
+  claim every node in logs.skipped_nodes {
+    is_rostered(node, assignments) or result.has("node {node} is in the logs but not in the roster")
+  }
+
   claim if logs.skipped_lines > 0 { not result.is_empty() }
 
-  var warnings = unrostered_nodes(logs.events, assignments)
+  var warnings = unrostered_nodes(logs.events, logs.skipped_nodes, assignments)
     .keys()
     .sorted()
     .map(node => "node {node} is in the logs but not in the roster")

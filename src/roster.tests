@@ -44,6 +44,6 @@ expect parse_roster("node,email\nN1\n") fails RosterError { .. }
 
 test "a node is unrostered even if its modems are healthy, or have moved away" {
   events = events_of(["08:00 N2 a 7/8 status", "09:00 N1 a 7/8 status", "08:00 N3 b 8/8 status"])
-  expect unrostered_nodes(events, parse_roster("node,email\nN1,ann@x.example\nN4,bo@x.example\n"))
-    == Set.of(["N2", "N3"])
+  roster = parse_roster("node,email\nN1,ann@x.example\nN4,bo@x.example\n")
+  expect unrostered_nodes(events, [], roster) == Set.of(["N2", "N3"])
 }
