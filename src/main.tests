@@ -174,6 +174,14 @@ test "input that can't be used stops the run before any digest" with scenarios {
   })
 }
 
+test "a log whose lines end in a lone CR isn't taken for a quiet day" with scenarios {
+  with_tool(() => {
+    write_file("cr.log", "# heading\r{log_line("08:00 N1 a 7/8 lost 1")}\r")
+    expect dry_run("cr.log").exit_code == 2
+    expect read_file("out.mbox") is none
+  })
+}
+
 test "a dry run won't replace an input or someone's mail" with scenarios {
   with_tool(() => {
     write_file("inbox", "From ann@x.example Wed Jan  6 08:00:00 2027\n\nHello\n")
