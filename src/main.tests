@@ -182,6 +182,44 @@ test "a log whose lines end in a lone CR isn't taken for a quiet day" with scena
   })
 }
 
+type LineKind = event | comment | blank
+
+table Ending | text: Str {
+  lf         | "\n"
+  cr_lf      | "\r\n"
+  cr         | "\r"
+  lf_cr      | "\n\r"
+  cr_cr_lf   | "\r\r\n"
+}
+
+test "however its lines end, no event of a log is lost without a warning" (
+  lines: List<(LineKind, Ending)>,
+) with scenarios {
+  var log = "", event_count = 0
+  for index, (kind, ending) in lines {
+    match kind {
+      :event => {
+        log.add("2027-01-06T08:00:00Z N1 {index.hex(12)} 7/8 lost 1")
+        event_count += 1
+      }
+      :comment => log.add("# a comment")
+      :blank => {}
+    }
+
+    log.add(ending.text)
+  }
+
+  with_tool(() => {
+    write_file("mixed.log", log)
+    result = dry_run("mixed.log")
+    if result.exit_code == 0 {
+      expect saved_mails()[0].1.count("  7/8  ") == event_count
+    } else {
+      expect result.stderr.contains(": skipped: ") and lines.any(line => line.1 is :cr)
+    }
+  })
+}
+
 test "a dry run won't replace an input or someone's mail" with scenarios {
   with_tool(() => {
     write_file("inbox", "From ann@x.example Wed Jan  6 08:00:00 2027\n\nHello\n")
