@@ -27,6 +27,7 @@ pub data Event {
 
 pub table LineProblem | message: Str {
   not_utf8            | "the line isn't UTF-8"
+  lone_cr             | "a line has to end in LF or CR LF, and not in CR alone"
   bad_layout          | "expected TIME NODE MODEM BONDED/PROVISIONED EVENT"
   bad_time            | "expected a time such as 2027-01-06T08:15:00Z"
   bad_node            | "the node's name has a character that can't be printed"
@@ -41,7 +42,11 @@ pub fn is_node_name(name: Str) -> Bool {
 
 // Returns none for a blank line or a comment.
 pub fn parse_event(line: [u8]) -> Event? {
-  if line.trim().is_empty() or line.trim().starts_with("#") { return none }
+  content = line.trim()
+
+  // This may be many lines, and a comment mustn't hide those after it.
+  if content.has('\r') { fail LineProblem.lone_cr }
+  if content.is_empty() or content.starts_with("#") { return none }
   text = line.utf8() else fail LineProblem.not_utf8
   words = text.words().list()
   [at, node, mac, counts, _, ..] = words else fail LineProblem.bad_layout
