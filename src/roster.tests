@@ -21,6 +21,11 @@ test "a spreadsheet's roster is read" {
     == ["ann@x.example N1"]
 }
 
+test "other columns may share a name" {
+  expect summary("Phone,node,Phone,email\n555-0100,N1,555-0101,ann@x.example\n")
+    == ["ann@x.example N1"]
+}
+
 test "a roster without its header is refused" {
   expect parse_roster(each("", "N1,ann@x.example\n", "node,name\n")) fails RosterError {
     message: "the first line has to name the columns node and email",
