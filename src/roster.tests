@@ -26,6 +26,36 @@ test "other columns may share a name" {
     == ["ann@x.example N1"]
 }
 
+table Heading | text: Str {
+  phone       | "phone"
+  padded      | " Phone "
+  nodes       | "nodes"
+  unnamed     | ""
+}
+
+data Column { heading: Heading, cell: Text, place: u8 }
+
+test "other columns change nothing, wherever they are and whatever they hold" (
+  others: List<Column>,
+) {
+  var header: List<Text> = ["node", "email"], row: List<Text> = ["N1", "ann@x.example"]
+  for column in others {
+    at = column.place % (header.size + 1)
+    header.insert(at, column.heading.text)
+    row.insert(at, column.cell)
+  }
+
+  var writer = csv.Writer.for_programs(',')
+  writer.write_row(header)
+  writer.write_row(row)
+  expect summary(writer.take_text()) == ["ann@x.example N1"]
+}
+
+test "a roster that has two columns for its nodes or its addresses is refused" {
+  name = each("node", "email", " Email")
+  expect parse_roster("node,email,{name}\nN1,ann@x.example,x\n") fails RosterError { .. }
+}
+
 test "a roster without its header is refused" {
   expect parse_roster(each("", "N1,ann@x.example\n", "node,name\n")) fails RosterError {
     message: "the first line has to name the columns node and email",
@@ -45,7 +75,10 @@ test "a name that no log could hold is refused" {
   }
 }
 
-expect parse_roster("node,email\nN1\n") fails RosterError { .. }
+test "a row with too few or too many cells is refused" {
+  row = each("N1", "N1,ann@x.example,bo@x.example")
+  expect parse_roster("node,email\n{row}\n") fails RosterError { .. }
+}
 
 test "a node is unrostered even if its modems are healthy, or have moved away" {
   events = events_of(["08:00 N2 a 7/8 status", "09:00 N1 a 7/8 status", "08:00 N3 b 8/8 status"])
