@@ -17,13 +17,21 @@ pub fn parse_roster(text: Str) -> List<Assignment> {
 }
 
 fn read_rows(text: Str) -> List<Assignment> {
-  var rows = csv.named_reader(text, ','), assignments = List<Assignment>()
-  rows.rename_columns(name => name.trim().lower_ascii())
-  (some(node_at), some(email_at)) = (rows.names.find("node"), rows.names.find("email"))
+  // A `named_reader` would refuse two columns of the same name, even among those that we ignore.
+  var rows = csv.reader(text, ','), assignments = List<Assignment>()
+  names: List<Text> = if rows.next() { rows.row.map(name => name.trim().lower_ascii()) } else { [] }
+  (some(node_at), some(email_at)) = (names.find("node"), names.find("email"))
     else fail RosterError { message: "the first line has to name the columns node and email" }
+  if names.count(name => name == "node" or name == "email") > 2 {
+    fail RosterError { message: "the first line has to name node and email only once each" }
+  }
 
   while rows.next() {
     if rows.row.all(cell => cell.is_blank()) { continue }
+    if rows.row.size != names.size {
+      fail RosterError { message: "line {rows.line}: expected {names.size} cells" }
+    }
+
     node = Node.of(rows.row[node_at].trim())
       else fail RosterError { message: "line {rows.line}: expected a node's name, as one word" }
     address = smtp.Address.parse(rows.row[email_at].trim())

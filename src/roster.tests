@@ -17,7 +17,7 @@ test "a repeated row, or an address in another case, adds no technician" {
 }
 
 test "a spreadsheet's roster is read" {
-  expect summary("\u{feff}Name, Email ,Node\r\n\"Lee, Ann\", ann@x.example , N1\r\n,,\r\n")
+  expect summary("\u{feff}Name, Email ,Node\r\n\"Lee, Ann\", ann@x.example , N1\r\n,,\r\n \r\n")
     == ["ann@x.example N1"]
 }
 
