@@ -50,6 +50,9 @@ pub fn deliver(relay: mail.Relay, message: smtp.Mail) -> Delivery {
     any mail.send(_, sending, _) returned :accepted(_) { identical(sending, message) }
   }
 
+  // A mail that may have arrived is never called unsent, which would have it sent again by hand.
+  claim (result is :unknown(_)) == any mail.send returned answer { answer is :outcome_unknown(_) }
+
   // Every mail is tried, and the run is given up only for trouble that can't be this mail's own.
   claim any mail.send(_, sending, _) returned _ { identical(sending, message) }
   claim if result is :relay_failed(_) { did_the_relay_fail_everyone() }

@@ -91,7 +91,7 @@ fn describe_node(section: Section, now: Moment) -> Text {
 }
 
 fn node_heading(section: Section) -> Text {
-  claim result.starts_with("Node {section.node}: ")
+  claim result.starts_with("Node {section.node}: ") and result.ends_with("\n")
   spec stated = "{section.report.reduced.size} reduced, {section.report.offline_count} offline"
   claim if section.report.modem_count > 0 { result.starts_with("Node {section.node}: {stated}, ") }
 
@@ -113,6 +113,7 @@ fn longest_first(listed: [Modem]) -> List<Modem> {
 
 fn modem_line(modem: Modem, now: Moment) -> Text {
   claim shows(result, modem.last)
+  claim result.ends_with("\n")
 
   counts = "{modem.last.bonded}/{modem.last.provisioned}"
   trouble = "for {how_long(modem, now)}  lost {lost_channels(modem)}"
