@@ -8,6 +8,18 @@
   the start of the modem's latest unbroken stretch of reduced bonding.
 - **Should a modem that was reduced yesterday, and logged nothing today, be listed?** The tool knows
   only the logs that it's given, so it isn't. Passing the earlier logs too brings it back.
+- **Should logs with no events stop the run?** We take them for a quiet day. So if an export fails
+  and leaves an empty file, everyone is told "no modems in the logs", with exit code 0.
+- **Should a last line with no line ending be reported?** We accept it. So a log that's cut off
+  inside `lost 17` says that channel 1 was lost, with no warning.
+- **Should an event that's dated after `--now` be left out?** We count it, with a warning that
+  doesn't name the line. So one healthy reading from a wrong clock hides a reduced modem.
+- **Should the run stop if the relay greets us and then hangs, or puts off every mail?** We go on to
+  each technician, since it may recover. A hang costs 10 to 15 minutes for each of them.
+- **Should sending go on after the output pipe closes?** The run ends there with 141, as other
+  commands do. So with `| head -1`, two technicians are mailed, and only one of them is named.
+- **Should a dry run refuse an empty file?** It replaces one, so that `mktemp` works. But then
+  `--dry-run logs/*.log` replaces the first log if that's empty.
 
 ## Rules that must always hold
 1. A modem is listed if and only if its last known bonded count is below its provisioned count and
@@ -21,8 +33,8 @@
 8. A run that exits with 0 or 1 has sent or written every technician's digest, whole.
 
 ## Other rules that a user would notice
-- A modem's last known state is its event with the latest time. In a tie, the later line wins, with
-  the files taken in the order given.
+- A modem's last known state is its event with the latest time, to the microsecond. In a tie, the
+  later line wins, with the files taken in the order given.
 - A modem that moves to another node counts only for the new one.
 - Node names have to match the roster's exactly, including their case.
 - A modem's lost channels are those lost and not restored since it last had full bonding. The counts
@@ -35,13 +47,13 @@
   stands between a time and another word.
 - An event that's dated after `--now` still counts, and is reported. A modem whose reduced bonding
   begins then is listed "for an unknown time".
-- Any mistake in the roster stops the run.
+- Any mistake in the roster stops the run. If `--roster` is given twice, only the last is read.
 - Addresses that differ only in case are one technician. Two aliases of one mailbox are two.
 - A technician with nothing to fix still gets a digest.
 - A digest has its nodes in the roster's order, and each node's longest-reduced modems first. Its
   times and its subject's date are in UTC.
-- A mail that certainly wasn't delivered, and that the relay didn't refuse for good, gets three tries
-  over some seconds. One that may have been delivered is reported, and is never sent again.
+- A mail that certainly wasn't delivered, and that the relay didn't refuse for good, gets three tries,
+  some seconds apart. One that may have been delivered is reported, and is never sent again.
 - One refused mail doesn't stop the others. If the relay itself is down, refuses the login, or wants
   one before it hears of any recipient, the run stops and names everyone who wasn't mailed. A login
   that's refused for good is tried only once.
