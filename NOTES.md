@@ -39,8 +39,8 @@
 - Node names have to match the roster's exactly, including their case.
 - A modem's lost channels are those lost and not restored since it last had full bonding. The counts
   overrule them, so if the logs name more than are missing, the digest says "lost 1 of 2, 3".
-- A duration is exact if the stretch's first line lost every channel that's missing, or restored every
-  one that's bonded. Otherwise, as when a `status` line is the first to show it, it's "at least".
+- A duration is exact if the stretch's first line lost every channel that's missing, or restored
+  every one that's bonded. Otherwise, as when a `status` line first shows it, it's "at least".
 - A damaged log line is reported and skipped, and every digest says that it may be incomplete. If
   there are damaged lines and no good ones, the run stops. An empty log is a quiet day.
 - A damaged line's node is checked against the roster too, if a MAC address follows it, or if it
@@ -52,8 +52,8 @@
 - A technician with nothing to fix still gets a digest.
 - A digest has its nodes in the roster's order, and each node's longest-reduced modems first. Its
   times and its subject's date are in UTC.
-- A mail that certainly wasn't delivered, and that the relay didn't refuse for good, gets three tries,
-  some seconds apart. One that may have been delivered is reported, and is never sent again.
+- A mail that certainly wasn't delivered, and that the relay didn't refuse for good, gets three
+  tries, some seconds apart. One that may have been delivered is reported, and is never sent again.
 - One refused mail doesn't stop the others. If the relay itself is down, refuses the login, or wants
   one before it hears of any recipient, the run stops and names everyone who wasn't mailed. A login
   that's refused for good is tried only once.
