@@ -146,10 +146,37 @@ test "an event in the future counts, and is reported" with scenarios {
   })
 }
 
-test "an empty log is a quiet day" with scenarios {
+fn empty_log_warning(name: Str) -> Text {
+  "partial-digest: {name} is empty, or has only blank lines and comments\n"
+}
+
+test "logs with no events stop the run, so nobody is told that all is well" with scenarios {
   with_tool(() => {
-    write_file("empty.log", "")
-    expect dry_run("empty.log") == CommandResult { stdout: "wrote 2 digests to out.mbox\n" }
+    write_file("east.log", "")
+    write_file("west.log", "# export of 2027-01-06\n\n")
+    since = checkpoint()
+    expect run_command("{usual} {each("", "--dry-run out.mbox")} east.log west.log")
+      == CommandResult {
+        exit_code: 2,
+        stderr: empty_log_warning("east.log")
+          + empty_log_warning("west.log")
+          + "partial-digest: the logs have no events\n",
+      }
+
+    expect read_file("out.mbox") is none and since.outgoing_calls("").is_empty()
+  })
+}
+
+test "an empty log among others is named, and the digests don't mention it" with scenarios {
+  with_tool(() => {
+    write_file("east.log", each("", "# export of 2027-01-06\n", " \r\n\n"))
+    expect dry_run(each("east.log day.log", "day.log east.log")) == CommandResult {
+      exit_code: 1,
+      stdout: "wrote 2 digests to out.mbox\n",
+      stderr: empty_log_warning("east.log"),
+    }
+
+    expect saved_mails() == [("ann@x.example", anns_digest), ("bo@x.example", bos_digest)]
   })
 }
 
