@@ -20,6 +20,10 @@ spec fn is_from_the_inputs(message: smtp.Mail) -> Bool {
   }
 }
 
+spec fn did_the_logs_have_events() -> Bool {
+  read_logs returned _ and every read_logs returned logs { not logs.events.is_empty() }
+}
+
 // True if the relay accepted a mail that serves each row of the roster, or the mailbox has one.
 spec fn was_everyone_served() -> Bool {
   any read_roster returned rows {

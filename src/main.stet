@@ -53,6 +53,10 @@ claim before save_mailbox(_, mails, _) {
   every message in mails { is_from_the_inputs(message) }
 }
 
+// Logs with no usable event would say that all is well, so no mail comes of them.
+claim before mail.send(_, _, _) { did_the_logs_have_events() }
+claim before save_mailbox(_, _, _) { did_the_logs_have_events() }
+
 // No technician gets two mails.
 claim before deliver(_, message) {
   message.to.size == 1

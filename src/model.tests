@@ -174,7 +174,7 @@ fn Day.damaged_count(self) -> Int {
   @logs.sum(log => log.lines.count(line => line is :damaged(_, _)))
 }
 
-pub fn Day.is_refused(self) -> Bool { @readings().is_empty() and @damaged_count() > 0 }
+pub fn Day.is_refused(self) -> Bool { @readings().is_empty() }
 
 fn counted(count: Int, noun: Str) -> Text { "{count} {noun}{if count == 1 { "" } else { "s" }}" }
 
@@ -188,15 +188,17 @@ pub fn Day.expected_warnings(self) -> Text {
     }
   }
 
-  if @is_refused() {
-    return "{text}partial-digest: no line of the logs could be read\n"
-  }
-
   readings = @readings()
   for node, name in node_names {
     if @logs.any(log => log.lines.any(line => line.names(node)))
         and not @rows.any(row => row.node == node) {
       text.add("partial-digest: node {name} is in the logs but not in the roster\n")
+    }
+  }
+
+  for index, log in @logs {
+    if log.lines.all(line => line is :comment | :blank) {
+      text.add("partial-digest: {log_name(index)} is empty, or has only blank lines and comments\n")
     }
   }
 
@@ -208,6 +210,12 @@ pub fn Day.expected_warnings(self) -> Text {
   if future > 0 {
     text.add("partial-digest: counted {counted(future, "event")} dated after ")
     text.add("2027-01-06T23:00:00.000Z\n")
+  }
+
+  if @is_refused() and @damaged_count() > 0 {
+    text.add("partial-digest: no line of the logs could be read\n")
+  } else if @is_refused() {
+    text.add("partial-digest: the logs have no events\n")
   }
 
   text
