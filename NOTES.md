@@ -8,8 +8,6 @@
   the start of the modem's latest unbroken stretch of reduced bonding.
 - **Should a modem that was reduced yesterday, and logged nothing today, be listed?** The tool knows
   only the logs that it's given, so it isn't. Passing the earlier logs too brings it back.
-- **Should logs with no events stop the run?** We take them for a quiet day. So if an export fails
-  and leaves an empty file, everyone is told "no modems in the logs", with exit code 0.
 - **Should a last line with no line ending be reported?** We accept it. So a log that's cut off
   inside `lost 17` says that channel 1 was lost, with no warning.
 - **Should an event that's dated after `--now` be left out?** We count it, with a warning that
@@ -31,6 +29,7 @@
 6. The engineer is told of every node that's in the logs but not in the roster.
 7. A dry run mails nobody.
 8. A run that exits with 0 or 1 has sent or written every technician's digest, whole.
+9. Nobody is mailed from logs that hold no usable event.
 
 ## Other rules that a user would notice
 - A modem's last known state is its event with the latest time, to the microsecond. In a tie, the
@@ -41,8 +40,9 @@
   overrule them, so if the logs name more than are missing, the digest says "lost 1 of 2, 3".
 - A duration is exact if the stretch's first line lost every channel that's missing, or restored
   every one that's bonded. Otherwise, as when a `status` line first shows it, it's "at least".
-- A damaged log line is reported and skipped, and every digest says that it may be incomplete. If
-  there are damaged lines and no good ones, the run stops. An empty log is a quiet day.
+- A damaged log line is reported and skipped, and every digest says that it may be incomplete.
+- A log that holds nothing besides blank lines and comments is named to the engineer, and the
+  digests don't mention it. If no log has a usable event, the run gives its warnings and stops.
 - A damaged line's node is checked against the roster too, if a MAC address follows it, or if it
   stands between a time and another word.
 - An event that's dated after `--now` still counts, and is reported. A modem whose reduced bonding

@@ -107,15 +107,27 @@ spec fn is_rostered_or_reported(node: Str, rows: [Assignment]) -> Bool {
   is_rostered(node, rows) or was_warned("node {node} is in the logs but not in the roster")
 }
 
+spec fn were_flawed_logs_reported() -> Bool {
+  any read_logs returned logs {
+    every file in logs.files {
+      if file.is_empty {
+        was_warned("{file.name} is empty, or has only blank lines and comments")
+      }
+    }
+  }
+}
+
 spec fn was_warned(warning: Str) -> Bool {
   any warn(message) returned _ { message == warning }
 }
 
-// True if the roster has every node, and no log line was skipped.
+// True if the roster has every node, no log was empty, and no line was skipped.
 spec fn were_inputs_sound() -> Bool {
   any read_roster returned rows {
     any read_logs returned logs {
-      logs.skipped_lines == 0 and every event in logs.events { is_rostered(event.node, rows) }
+      logs.skipped_lines == 0
+        and (every file in logs.files { not file.is_empty })
+        and every event in logs.events { is_rostered(event.node, rows) }
     }
   }
 }
@@ -134,6 +146,7 @@ spec fn was_something_refused(options: Options) -> Bool {
   smtp.Address.parse(options.sender) is none
     or read_roster failed _
     or read_logs failed _
+    or (any read_logs returned logs { logs.events.is_empty() })
     or open_relay failed _
     or may_replace returned false
 }

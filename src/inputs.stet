@@ -12,7 +12,11 @@ pub data Logs {
   skipped_lines: Size = 0,
   // The node of each skipped line that names one.
   skipped_nodes: List<Node> = [],
+  files: List<LogFile> = [],
 }
+
+// What's known of a log as a whole. An empty one holds nothing besides blank lines and comments.
+pub data LogFile { name: Text, is_empty: Bool }
 
 pub fn read_roster(file: cli.File) -> List<Assignment> {
   // The rows are all that the parser found in the whole of this file.
@@ -50,29 +54,35 @@ pub fn read_logs(files: [cli.File]) -> Logs {
   }
 
   claim if succeeds { result.skipped_nodes == damaged_nodes() }
+  claim if succeeds {
+    result.files == Logs.add_file.calls.filter_map(call => call.result)
+  }
 
   var logs = Logs {}
   for index, file in files {
     invariant Logs.add_file.calls.size == index and Logs.add_file never failed
 
-    logs.add_file(file) catch e { fail InputError { message: "{e.unquoted()}" } }
-  }
-
-  // These must be the wrong files, and digests made from them would say that all is well.
-  if logs.events.is_empty() and logs.skipped_lines > 0 {
-    fail InputError { message: "no line of the logs could be read" }
+    found = logs.add_file(file) catch e { fail InputError { message: "{e.unquoted()}" } }
+    logs.files.push(found)
   }
 
   logs
 }
 
-fn Logs.add_file(edit self, file: cli.File) {
+fn Logs.add_file(edit self, file: cli.File) -> LogFile {
   claim @events == old @events + parsed_events()
   claim @skipped_lines == old @skipped_lines + damaged_lines()
   claim @skipped_nodes == old @skipped_nodes + damaged_nodes()
+  claim @files == old @files
+  claim if succeeds {
+    result.name == file.text()
+      and result.is_empty == (parsed_events().is_empty() and damaged_lines() == 0)
+  }
+
   claim before io.reader(path) { identical(path, file.path()) }
   claim if succeeds { io.Reader.each_line returned _ }
 
+  count_before = @events.size + @skipped_lines
   var line_number = 0
   io.reader(file.path()).each_line(line => {
     line_number += 1
@@ -85,6 +95,8 @@ fn Logs.add_file(edit self, file: cli.File) {
 
     if parsed is some(event) { @events.push(event) }
   })
+
+  LogFile { name: file.text(), is_empty: @events.size + @skipped_lines == count_before }
 }
 
 spec fn parsed_events() -> [Event] { parse_event.calls.filter_map(call => call.result else none) }

@@ -87,8 +87,10 @@ claim before deliver(_, _) {
   any cli.read<Options> returned options { options.dry_run is none }
 }
 
-// The engineer is told of each node that the roster lacks, before any mail leaves.
+// The engineer is told of each node that the roster lacks, and each empty log, before any mail
+// leaves.
 claim before deliver(_, _) { were_missing_nodes_reported() }
+claim before deliver(_, _) { were_flawed_logs_reported() }
 
 // There's no other way to send or write anything.
 claim never uses network except [mail.send]
@@ -100,8 +102,9 @@ fn main() -> u8 {
   // Exit code 0 or 1 means that every technician's digest was accepted or written.
   claim if result <= 1 { cli.read<Options> failed _ or was_everyone_served() }
 
-  // Once the inputs have been read, each node that the roster lacks is reported, whatever follows.
+  // Once the inputs have been read, missing nodes and flawed logs are reported, whatever follows.
   claim not read_logs returned _ or were_missing_nodes_reported()
+  claim not read_logs returned _ or were_flawed_logs_reported()
 
   // Exit code 0 means that there was nothing to report.
   claim if result == 0 { cli.read<Options> failed _ or were_inputs_sound() }
@@ -135,6 +138,7 @@ fn main() -> u8 {
 fn run(options: Options) -> Outcome {
   claim if succeeds and result.exit_code <= 1 { was_everyone_served() }
   claim not read_logs returned _ or were_missing_nodes_reported()
+  claim not read_logs returned _ or were_flawed_logs_reported()
   claim if succeeds and result is :delivered { were_inputs_sound() }
   claim if succeeds and result is :not_all_delivered { did_a_delivery_fail() }
   claim not open_relay returned _ or was_everyone_tried() or did_the_relay_fail_everyone()
@@ -142,6 +146,7 @@ fn run(options: Options) -> Outcome {
   claim if fails { mail.send never called and save_mailbox never called }
   claim if fails { was_something_refused(options) }
   claim before deliver(_, _) { were_missing_nodes_reported() }
+  claim before deliver(_, _) { were_flawed_logs_reported() }
 
   sender = smtp.Address.parse(options.sender)
     else fail InputError { message: "--from has to be an email address" }
@@ -157,6 +162,12 @@ fn run(options: Options) -> Outcome {
   }
 
   prove were_missing_nodes_reported()
+
+  // The export failed or these are the wrong files, and the digests would say that all is well.
+  if logs.events.is_empty() {
+    if logs.skipped_lines == 0 { fail InputError { message: "the logs have no events" } }
+    fail InputError { message: "no line of the logs could be read" }
+  }
 
   spec events = logs.events
   reports = report_events(take logs.events)
@@ -189,12 +200,21 @@ fn warnings_about(logs: Logs, assignments: [Assignment], now: Moment) -> List<Te
     is_rostered(node, assignments) or result.has("node {node} is in the logs but not in the roster")
   }
 
+  claim every file in logs.files {
+    if file.is_empty {
+      result.has("{file.name} is empty, or has only blank lines and comments")
+    }
+  }
+
   claim if logs.skipped_lines > 0 { not result.is_empty() }
 
   var warnings = unrostered_nodes(logs.events, logs.skipped_nodes, assignments)
     .keys()
     .sorted()
     .map(node => "node {node} is in the logs but not in the roster")
+  warnings += logs.files
+    .filter(file => file.is_empty)
+    .map(file => "{file.name} is empty, or has only blank lines and comments")
   if logs.skipped_lines > 0 {
     warnings.push("skipped {logs.skipped_lines.with_noun("damaged line", "damaged lines")}")
   }

@@ -239,10 +239,12 @@ test "however its lines end, no event of a log is lost without a warning" (
   with_tool(() => {
     write_file("mixed.log", log)
     result = dry_run("mixed.log")
-    if result.exit_code == 0 {
-      expect saved_mails()[0].1.count("  7/8  ") == event_count
+    if result.stderr.contains(": skipped: ") {
+      expect result.exit_code != 0 and lines.any(line => line.1 is :cr)
+    } else if event_count == 0 {
+      expect result.exit_code == 2
     } else {
-      expect result.stderr.contains(": skipped: ") and lines.any(line => line.1 is :cr)
+      expect result.exit_code == 0 and saved_mails()[0].1.count("  7/8  ") == event_count
     }
   })
 }
