@@ -136,13 +136,63 @@ test "a node that isn't in the roster is reported even if its only line is damag
   })
 }
 
-test "an event in the future counts, and is reported" with scenarios {
+test "an event from a wrong clock is skipped, and doesn't hide a modem" with scenarios {
   with_tool(() => {
-    write_file("more.log", "9999-12-31T23:59:59Z N2 00:00:00:00:00:0c 3/4 lost 1\n")
-    result = dry_run("day.log more.log")
+    write_file(
+      "clock.log",
+      """
+        2027-01-06T08:00:00Z N1 00:1a:2b:00:00:01 31/32 lost 17
+        2028-01-06T09:00:00Z N1 00:1a:2b:00:00:01 32/32 status
+
+        """,
+    )
+    result = dry_run("clock.log")
     expect result.exit_code == 1
-    expect result.stderr == "partial-digest: counted 1 event dated after 2027-01-06T23:00:00.000Z\n"
-    expect saved_mails()[1].1.contains("00:00:00:00:00:0c  3/4  for an unknown time  lost 1\n")
+    expect result.stderr.lines() == [
+      "clock.log:2: skipped: the event is dated after the digest's time",
+      "partial-digest: skipped 1 damaged line",
+    ]
+    expect saved_mails()[0].1.contains("  00:1a:2b:00:00:01  31/32  for 15h 00m  lost 17\n")
+    expect saved_mails().all(mail => mail.1.contains("may be incomplete, because 1 log line "))
+  })
+}
+
+test "logs with only future events stop the run, which still reports their nodes" with scenarios {
+  with_tool(() => {
+    at = each("2027-01-06T23:00:01Z", "2027-01-06T23:00:00.000001Z", "9999-12-31T23:59:59Z")
+    write_file("clock.log", "{at} N9 00:1a:2b:00:00:01 31/32 lost 17\n")
+    result = dry_run("clock.log")
+    expect result.exit_code == 2 and read_file("out.mbox") is none
+    expect result.stderr.lines() == [
+      "clock.log:1: skipped: the event is dated after the digest's time",
+      "partial-digest: node N9 is in the logs but not in the roster",
+      "partial-digest: skipped 1 damaged line",
+      "partial-digest: no line of the logs could be read",
+    ]
+  })
+}
+
+test "an event that's dated exactly --now counts" with scenarios {
+  with_tool(() => {
+    write_file("more.log", log_of(["08:00 N1 a 31/32 lost 17", "23:00 N1 a 32/32 restored 17"]))
+    expect dry_run("more.log") == CommandResult { stdout: "wrote 2 digests to out.mbox\n" }
+    expect saved_mails()[0].1.contains("Node N1: 0 reduced, 0 offline, of 1 modem ")
+  })
+}
+
+test "without --now, an event is skipped if it's dated after the time of the run" with scenarios {
+  with_tool(() => {
+    write_file(
+      "clock.log",
+      """
+        {Clock.now() - 2h} N1 00:1a:2b:00:00:01 31/32 lost 17
+        {Clock.now() + 1m} N1 00:1a:2b:00:00:01 32/32 status
+
+        """,
+    )
+    result = run_command("--roster roster.csv --from noc@x.example --dry-run out.mbox clock.log")
+    expect result.exit_code == 1 and result.stderr.starts_with("clock.log:2: skipped: ")
+    expect saved_mails()[0].1.contains("  31/32  for 2h 00m  lost 17\n")
   })
 }
 
