@@ -57,6 +57,13 @@ claim before save_mailbox(_, mails, _) {
 claim before mail.send(_, _, _) { did_the_logs_have_events() }
 claim before save_mailbox(_, _, _) { did_the_logs_have_events() }
 
+// No event that's dated after a digest's time goes into it.
+claim before to_mail(_, context) {
+  every read_logs returned logs {
+    every event in logs.events { event.at <= context.now }
+  }
+}
+
 // No technician gets two mails.
 claim before deliver(_, message) {
   message.to.size == 1

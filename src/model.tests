@@ -162,16 +162,28 @@ fn Line.names(self, node: Int) -> Bool {
   }
 }
 
-fn Day.readings(self) -> List<Reading> {
-  @logs.flat_map(log => log.lines.filter_map(line => if line is :event(it) {
-    some(it)
-  } else {
-    none
-  }))
+// Why the line is skipped, if it is.
+fn Line.problem(self) -> Text? {
+  match self {
+    :event(reading) if ages[reading.time] < 0 => "the event is dated after the digest's time"
+    :damaged(damage, _) => damage.message
+    :event(_) | :comment | :blank => none
+  }
+}
+
+fn Day.readings(self) -> List<Reading> { @logs.flat_map(log => log.readings()) }
+
+fn LogFile.readings(self) -> List<Reading> {
+  var readings = List<Reading>()
+  for line in @lines {
+    if line is :event(reading) and line.problem() is none { readings.push(reading) }
+  }
+
+  readings
 }
 
 fn Day.damaged_count(self) -> Int {
-  @logs.sum(log => log.lines.count(line => line is :damaged(_, _)))
+  @logs.sum(log => log.lines.count(line => line.problem() is not none))
 }
 
 pub fn Day.is_refused(self) -> Bool { @readings().is_empty() }
@@ -183,12 +195,11 @@ pub fn Day.expected_warnings(self) -> Text {
   var text = ""
   for log_index, log in @logs {
     for index, line in log.lines {
-      :damaged(damage, _) = line else continue
-      text.add("{log_name(log_index)}:{index + 1}: skipped: {damage.message}\n")
+      problem = line.problem() else continue
+      text.add("{log_name(log_index)}:{index + 1}: skipped: {problem}\n")
     }
   }
 
-  readings = @readings()
   for node, name in node_names {
     if @logs.any(log => log.lines.any(line => line.names(node)))
         and not @rows.any(row => row.node == node) {
@@ -204,12 +215,6 @@ pub fn Day.expected_warnings(self) -> Text {
 
   if @damaged_count() > 0 {
     text.add("partial-digest: skipped {counted(@damaged_count(), "damaged line")}\n")
-  }
-
-  future = readings.count(reading => ages[reading.time] < 0)
-  if future > 0 {
-    text.add("partial-digest: counted {counted(future, "event")} dated after ")
-    text.add("2027-01-06T23:00:00.000Z\n")
   }
 
   if @is_refused() and @damaged_count() > 0 {
@@ -285,7 +290,7 @@ fn expected_listing(history: [Reading]) -> (Int, Text) {
   age = ages[first.time]
   (hours, minutes) = (age / 3_600_000, age / 60_000 % 60)
   span = if hours == 0 { "{minutes}m" } else { "{hours}h {minutes.zero_pad(2)}m" }
-  length = if age < 0 { "an unknown time" } else if is_exact { span } else { "at least {span}" }
+  length = if is_exact { span } else { "at least {span}" }
 
   named = lost_in(history)
   list = named.map(channel => "{channel}").join(", ")
