@@ -10,8 +10,6 @@
   only the logs that it's given, so it isn't. Passing the earlier logs too brings it back.
 - **Should a last line with no line ending be reported?** We accept it. So a log that's cut off
   inside `lost 17` says that channel 1 was lost, with no warning.
-- **Should an event that's dated after `--now` be left out?** We count it, with a warning that
-  doesn't name the line. So one healthy reading from a wrong clock hides a reduced modem.
 - **Should the run stop if the relay greets us and then hangs, or puts off every mail?** We go on to
   each technician, since it may recover. A hang costs 10 to 15 minutes for each of them.
 - **Should sending go on after the output pipe closes?** The run ends there with 141, as other
@@ -30,6 +28,8 @@
 7. A dry run mails nobody.
 8. A run that exits with 0 or 1 has sent or written every technician's digest, whole.
 9. Nobody is mailed from logs that hold no usable event.
+10. An event that's dated after the digest's time never changes which modems are listed, or what's
+    said of them.
 
 ## Other rules that a user would notice
 - A modem's last known state is its event with the latest time, to the microsecond. In a tie, the
@@ -45,8 +45,8 @@
   digests don't mention it. If no log has a usable event, the run gives its warnings and stops.
 - A damaged line's node is checked against the roster too, if a MAC address follows it, or if it
   stands between a time and another word.
-- An event that's dated after `--now` still counts, and is reported. A modem whose reduced bonding
-  begins then is listed "for an unknown time".
+- An event that's dated after the digest's time is a damaged line. One at exactly that time counts.
+  Without `--now`, the digest's time is taken once, just before the logs are read.
 - Any mistake in the roster stops the run. If `--roster` is given twice, only the last is read.
 - Addresses that differ only in case are one technician. Two aliases of one mailbox are two.
 - A technician with nothing to fix still gets a digest.

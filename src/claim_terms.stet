@@ -3,18 +3,20 @@ part of main
 
 // True if the mail was made from all of the rows and events that were read, and from nothing else.
 spec fn is_from_the_inputs(message: smtp.Mail) -> Bool {
-  any cli.read<Options> returned options {
-    any read_roster(file) returned rows {
-      identical(file, options.roster) and any read_logs(files) returned logs {
-        identical(files, options.logs) and any to_mail(digest, context) returned made {
-          identical(message, made)
-            and context.skipped_lines == logs.skipped_lines
-            and context.sender.as_str() == options.sender
-            and (options.now is none or options.now == context.now)
-            and any planned in plan_digests(rows, report_events(logs.events)) {
-              identical(planned, digest)
-            }
-        }
+  any cli.read<Options> returned options { is_made_for(options, message) }
+}
+
+spec fn is_made_for(options: Options, message: smtp.Mail) -> Bool {
+  any read_roster(file) returned rows {
+    identical(file, options.roster) and any read_logs(files, _) returned logs {
+      identical(files, options.logs) and any to_mail(digest, context) returned made {
+        identical(message, made)
+          and context.skipped_lines == logs.skipped_lines
+          and context.sender.as_str() == options.sender
+          and (options.now is none or options.now == context.now)
+          and any planned in plan_digests(rows, report_events(logs.events)) {
+            identical(planned, digest)
+          }
       }
     }
   }

@@ -34,10 +34,25 @@ pub table LineProblem | message: Str {
   bad_mac             | "expected a MAC address such as 00:1a:2b:3c:4d:5e"
   bad_counts          | "expected channel counts such as 30/32"
   bad_change          | "expected an event such as status, lost 17,18 or restored 17"
+  in_future           | "the event is dated after the digest's time"
 }
 
 pub fn is_node_name(name: Str) -> Bool {
   not name.is_empty() and name.chars.all(c => not c.is_space() and not c.is_unsafe_to_print())
+}
+
+// Returns the line's event, for digests that are made at `now`. A later date means a wrong clock,
+// and that event would outrank every true one.
+pub fn usable_event(line: [u8], now: Moment) -> Event? {
+  claim before parse_event(parsed) { parsed == line }
+  claim fails == (parse_event failed _ or any parse_event returned some(event) { event.at > now })
+  claim if succeeds {
+    any parse_event returned parsed { result == parsed }
+  }
+
+  event = try parse_event(line)
+  if event.at > now { fail LineProblem.in_future }
+  event
 }
 
 // Returns none for a blank line or a comment.
@@ -61,7 +76,7 @@ pub fn parse_event(line: [u8]) -> Event? {
   }
 }
 
-// Returns the node of a line that `parse_event` refused, if the words around it show that it is
+// Returns the node of a line that `usable_event` refused, if the words around it show that it is
 // one. A name that the line ends in may have been cut short.
 pub fn node_in_damaged(line: [u8]) -> Node? {
   [at, node, mac, ..] = line.words().list() else return none
@@ -69,6 +84,13 @@ pub fn node_in_damaged(line: [u8]) -> Node? {
   is_before_modem = parse_mac(mac.utf8_lossy()) is not none
   is_after_time = time.parse(at) is not none and parse_mac(name) is none
   if is_before_modem or is_after_time { Node.of(name) } else { none }
+}
+
+// The node of an event that's skipped only for its date is always found.
+pub proof fn parsed_node_is_found(line: [u8]) {
+  claim if (parse_event(line) catch _ { none }) is some(event) {
+    node_in_damaged(line) == event.node
+  }
 }
 
 fn parse_number(digits: Str) -> Count? { Count.of(try digits.parse_digits(10)) }

@@ -2,7 +2,7 @@
 import cli
 import io
 import system
-import ./events { Event, LineProblem, Node, node_in_damaged, parse_event }
+import ./events { Event, LineProblem, Node, node_in_damaged, usable_event }
 import ./roster { Assignment, RosterError, parse_roster }
 
 pub data InputError { message: Text }
@@ -37,10 +37,11 @@ pub fn read_roster(file: cli.File) -> List<Assignment> {
   }
 }
 
-// A damaged line is reported and skipped, so that it doesn't cost everyone their digest.
-pub fn read_logs(files: [cli.File]) -> Logs {
+// A damaged line is reported and skipped, so that it doesn't cost everyone their digest. An event
+// that's dated after `now` counts as one.
+pub fn read_logs(files: [cli.File], now: Moment) -> Logs {
   // Every log is read once, in the order given, which is what decides a tie.
-  claim before Logs.add_file(_, file) {
+  claim before Logs.add_file(_, file, _) {
     Logs.add_file.calls.size < files.size and identical(file, files[Logs.add_file.calls.size])
   }
 
@@ -48,9 +49,14 @@ pub fn read_logs(files: [cli.File]) -> Logs {
     Logs.add_file.calls.size == files.size and Logs.add_file never failed
   }
 
-  // No event that was parsed is dropped, added or moved, and each damaged line is counted.
+  claim before Logs.add_file(_, _, limit) { limit == now }
   claim if succeeds {
-    result.events == parsed_events() and result.skipped_lines == damaged_lines()
+    every event in result.events { event.at <= now }
+  }
+
+  // No usable event is dropped, added or moved, and each damaged line is counted.
+  claim if succeeds {
+    result.events == usable_events() and result.skipped_lines == damaged_lines()
   }
 
   claim if succeeds { result.skipped_nodes == damaged_nodes() }
@@ -62,23 +68,26 @@ pub fn read_logs(files: [cli.File]) -> Logs {
   for index, file in files {
     invariant Logs.add_file.calls.size == index and Logs.add_file never failed
 
-    found = logs.add_file(file) catch e { fail InputError { message: "{e.unquoted()}" } }
+    found = logs.add_file(file, now) catch e { fail InputError { message: "{e.unquoted()}" } }
     logs.files.push(found)
   }
 
   logs
 }
 
-fn Logs.add_file(edit self, file: cli.File) -> LogFile {
-  claim @events == old @events + parsed_events()
+fn Logs.add_file(edit self, file: cli.File, now: Moment) -> LogFile {
+  claim @events == old @events + usable_events()
   claim @skipped_lines == old @skipped_lines + damaged_lines()
   claim @skipped_nodes == old @skipped_nodes + damaged_nodes()
+  claim after usable_event(line, _) failed _ { node_in_damaged(line) called }
   claim @files == old @files
   claim if succeeds {
     result.name == file.text()
-      and result.is_empty == (parsed_events().is_empty() and damaged_lines() == 0)
+      and result.is_empty == (usable_events().is_empty() and damaged_lines() == 0)
   }
 
+  claim before usable_event(_, limit) { limit == now }
+  claim every event in @events { (old @events).has(event) or event.at <= now }
   claim before io.reader(path) { identical(path, file.path()) }
   claim if succeeds { io.Reader.each_line returned _ }
 
@@ -86,7 +95,7 @@ fn Logs.add_file(edit self, file: cli.File) -> LogFile {
   var line_number = 0
   io.reader(file.path()).each_line(line => {
     line_number += 1
-    parsed = parse_event(line) catch LineProblem(problem) {
+    parsed = usable_event(line, now) catch LineProblem(problem) {
       Log.line(system.unquoted_line("{file.text()}:{line_number}: skipped: {problem.message}"))
       @skipped_lines += 1
       if node_in_damaged(line) is some(node) { @skipped_nodes.push(node) }
@@ -99,8 +108,8 @@ fn Logs.add_file(edit self, file: cli.File) -> LogFile {
   LogFile { name: file.text(), is_empty: @events.size + @skipped_lines == count_before }
 }
 
-spec fn parsed_events() -> [Event] { parse_event.calls.filter_map(call => call.result else none) }
-spec fn damaged_lines() -> Int { parse_event.calls.count(call => call.result is none) }
+spec fn usable_events() -> [Event] { usable_event.calls.filter_map(call => call.result else none) }
+spec fn damaged_lines() -> Int { usable_event.calls.count(call => call.result is none) }
 
 spec fn damaged_nodes() -> [Node] {
   node_in_damaged.calls.filter_map(call => call.result else none)

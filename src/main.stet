@@ -25,7 +25,7 @@ data Options {
   roster: cli.File,    // CSV with the columns node and email
   sender: Text,        // the address that the digests come from
   dry_run: cli.File?,  // write the digests to this mailbox file, and mail nobody
-  now: Moment?,        // measure durations up to this time, and not the time of the run
+  now: Moment?,        // make the digests as of this time, and not the time of the run
   no_tls: Bool,        // send without TLS, to a relay on this machine
 }
 
@@ -57,10 +57,10 @@ claim before save_mailbox(_, mails, _) {
 claim before mail.send(_, _, _) { did_the_logs_have_events() }
 claim before save_mailbox(_, _, _) { did_the_logs_have_events() }
 
-// No event that's dated after a digest's time goes into it.
+// No event that's dated after a digest's time goes into it, and that's the only limit on dates.
 claim before to_mail(_, context) {
-  every read_logs returned logs {
-    every event in logs.events { event.at <= context.now }
+  every read_logs(_, now) returned logs {
+    now == context.now and every event in logs.events { event.at <= context.now }
   }
 }
 
@@ -158,10 +158,11 @@ fn run(options: Options) -> Outcome {
   sender = smtp.Address.parse(options.sender)
     else fail InputError { message: "--from has to be an email address" }
   assignments = read_roster(options.roster)
-  logs = read_logs(options.logs)
-  context = Context { sender, now: options.now else Clock.now(), skipped_lines: logs.skipped_lines }
+  now = options.now else Clock.now()
+  logs = read_logs(options.logs, now)
+  context = Context { sender, now, skipped_lines: logs.skipped_lines }
 
-  warnings = warnings_about(logs, assignments, context.now)
+  warnings = warnings_about(logs, assignments)
   for index, warning in warnings {
     invariant every done in 0..index { was_warned(warnings[done]) }
 
@@ -184,7 +185,9 @@ fn run(options: Options) -> Outcome {
   }
 
   is_delivered = if options.dry_run is some(file) {
-    write_dry_run(file, digests.map(digest => to_mail(digest, context)))
+    mails = digests.map(digest => to_mail(digest, context))
+    prove every message in mails { is_made_for(options, message) }
+    write_dry_run(file, mails)
   } else {
     send_all(digests, context, options.no_tls)
   }
@@ -197,7 +200,7 @@ fn run(options: Options) -> Outcome {
   if warnings.is_empty() { :delivered } else { :delivered_with_warnings }
 }
 
-fn warnings_about(logs: Logs, assignments: [Assignment], now: Moment) -> List<Text> {
+fn warnings_about(logs: Logs, assignments: [Assignment]) -> List<Text> {
   claim every event in logs.events {
     is_rostered(event.node, assignments)
       or result.has("node {event.node} is in the logs but not in the roster")
@@ -224,11 +227,6 @@ fn warnings_about(logs: Logs, assignments: [Assignment], now: Moment) -> List<Te
     .map(file => "{file.name} is empty, or has only blank lines and comments")
   if logs.skipped_lines > 0 {
     warnings.push("skipped {logs.skipped_lines.with_noun("damaged line", "damaged lines")}")
-  }
-
-  future = logs.events.count(event => event.at > now)
-  if future > 0 {
-    warnings.push("counted {future.with_noun("event", "events")} dated after {now}")
   }
 
   warnings

@@ -121,7 +121,6 @@ fn modem_line(modem: Modem, now: Moment) -> Text {
 }
 
 fn how_long(modem: Modem, now: Moment) -> Text {
-  if modem.since > now { return "an unknown time" }
   minutes = (now - modem.since).seconds() / 60
   length = if minutes < 60 { "{minutes}m" } else { "{minutes / 60}h {(minutes % 60).zero_pad(2)}m" }
   if modem.is_start_logged { length } else { "at least {length}" }
