@@ -23,10 +23,10 @@ test "full bonding forgets the channels and restarts the time" {
   expect modem.since == at("10:00")
 }
 
-test "going offline restarts the time, and keeps the channels" {
+test "going offline keeps the time and the channels" {
   modem = only_modem(["08:00 N1 a 7/8 lost 5", "09:00 N1 a 0/8 status", "10:00 N1 a 7/8 status"])
   expect modem.lost == Set.of([5])
-  expect modem.since == at("10:00")
+  expect modem.since == at("08:00") and modem.is_start_logged
 }
 
 test "a first loss shows the start only if it lost all that's missing" {

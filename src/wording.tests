@@ -56,3 +56,23 @@ test "a start that was only noticed later isn't passed off as exact" {
   noticed = each("22:00 N1 a 5/8 status", "22:00 N1 a 5/8 lost 1", "22:00 N1 a 5/8 restored 1")
   expect mail_for([before, noticed]).text.contains("  5/8  for at least 1h 00m  ")
 }
+
+test "a reboot doesn't restart a duration, so the oldest trouble stays first" {
+  mail = mail_for([
+    "01:00 N1 b 31/32 lost 17",
+    "22:50 N1 b 0/32 status",
+    "22:52 N1 b 31/32 status",
+    "00:00 N1 a 32/32 status",
+    "02:00 N1 a 0/32 status",
+    "20:00 N1 a 31/32 status",
+  ])
+  expect mail.text.lines()[3..5] == [
+    "  00:00:00:00:00:0b  31/32  for 22h 00m  lost 17",
+    "  00:00:00:00:00:0a  31/32  for at least 3h 00m  lost 1 unnamed channel",
+  ]
+}
+
+test "a duration that begins with a restored line isn't exact" {
+  mail = mail_for(["02:00 N1 a 0/8 status", "20:00 N1 a 2/8 restored 1,2"])
+  expect mail.text.contains("  2/8  for at least 3h 00m  ")
+}
