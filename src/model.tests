@@ -153,6 +153,7 @@ fn Row.address(self) -> Text {
 }
 
 fn Reading.is_reduced(self) -> Bool { 0 < @bonded and @bonded < @provisioned }
+fn Reading.is_full(self) -> Bool { 0 < @bonded and @bonded >= @provisioned }
 
 fn Line.names(self, node: Int) -> Bool {
   match self {
@@ -278,15 +279,16 @@ fn expected_section(histories: [List<Reading>], node: Int) -> Text {
     + listed.sorted().map(listing => listing.1).join("")
 }
 
-// The time at which a reduced modem's stretch began, and its line in the digest.
+// The time that a reduced modem's duration counts from, and its line in the digest.
 fn expected_listing(history: [Reading]) -> (Int, Text) {
   last = latest(history)
-  var start = history.size - 1
-  while start > 0 and history[start - 1].is_reduced() { start -= 1 }
-  first = history[start]
-  changed = Set.of(first.channels).size
-  is_exact = (first.kind is :lost and first.bonded + changed >= first.provisioned)
-    or (first.kind is :restored and first.bonded - changed <= 0)
+  var first = last
+  for reading in reverse history {
+    if reading.is_full() { break }
+    if reading.is_reduced() { first = reading }
+  }
+
+  is_exact = first.kind is :lost and first.bonded + Set.of(first.channels).size >= first.provisioned
   age = ages[first.time]
   (hours, minutes) = (age / 3_600_000, age / 60_000 % 60)
   span = if hours == 0 { "{minutes}m" } else { "{hours}h {minutes.zero_pad(2)}m" }
@@ -312,7 +314,7 @@ fn lost_in(history: [Reading]) -> List<Int> {
 
 fn is_lost(history: [Reading], channel: Int) -> Bool {
   for reading in reverse history {
-    if reading.bonded > 0 and reading.bonded >= reading.provisioned { return false }
+    if reading.is_full() { return false }
     if reading.kind is not :status and reading.channels.any(named => named == channel) {
       return reading.kind is :lost
     }

@@ -38,6 +38,19 @@ pub fn replay(take events: List<Event>) -> Map<Mac, Modem> {
     }
   }
 
+  // A duration covers each reduced reading that no full one has followed, so nothing else cuts it
+  // short.
+  claim every event in old events {
+    if is_reduced(event) and is_never_full_from(event.at, event.mac, old events) {
+      result.get(event.mac) is some(modem) and modem.since <= event.at
+    }
+  }
+
+  // It begins at a reduced reading, and covers no time at which the logs show full bonding.
+  claim every _, modem in result {
+    if is_reduced(modem.last) { begins_at_a_reduced_reading(modem, old events) }
+  }
+
   events.sort_by_int(event => event.at.micros())
   var modems = Map<Mac, Modem>()
   for index, event in events {
@@ -66,6 +79,22 @@ pub spec fn is_last_known(event: Event, events: [Event]) -> Bool {
         or (events[other].at == event.at and other <= place)
     }
   }
+}
+
+spec fn is_reduced(event: Event) -> Bool { 0 < event.bonded < event.provisioned }
+spec fn is_full(event: Event) -> Bool { event.bonded > 0 and event.bonded >= event.provisioned }
+
+spec fn is_never_full_from(start: Moment, mac: Mac, events: [Event]) -> Bool {
+  every event in events { event.mac != mac or not is_full(event) or event.at < start }
+}
+
+spec fn begins_at_a_reduced_reading(modem: Modem, events: [Event]) -> Bool {
+  (any event in events {
+    event.mac == modem.last.mac and is_reduced(event) and event.at == modem.since
+  })
+    and every event in events {
+      event.mac != modem.last.mac or not is_full(event) or event.at <= modem.since
+    }
 }
 
 fn first_seen(event: Event) -> Modem {

@@ -65,13 +65,13 @@ fn channels_in(bits: Channels) -> List<Channel> {
 
 fn is_partial(working: Channels) -> Bool { 0 < working < 0b111 }
 
-// Returns the modem's log, and each time at which its reduced bonding really began.
+// Returns the modem's log, and each time at which it really went from full bonding to reduced.
 fn live_through(first: Channels, steps: [Step]) -> (List<Event>, List<Moment>) {
   var working = first, events = List<Event>(), starts = List<Moment>()
   for index, step in steps {
     now = at("00:00") + 2m * index
     changed = step.channels & if step.is_loss { working } else { 0b111 - working }
-    if not is_partial(working) and is_partial(working ^ changed) { starts.push(now) }
+    if working == 0b111 and is_partial(working ^ changed) { starts.push(now) }
     working ^= changed
 
     bonded = channels_in(working).size
@@ -100,11 +100,38 @@ test "a start that's given as exact is when reduced bonding really began" (
   }
 }
 
-test "if every change is logged, the start is exact" (first: Channels, steps: List<Step>) {
+test "if every change is logged, the time counts from the first trouble since full bonding" (
+  first: Channels,
+  steps: List<Step>,
+) {
   (events, starts) = live_through(first, steps.map(step => Step { ..step, logging: :logged }))
+  recent = events[(events.find_last_where(event => event.bonded == 3) else -1) + 1..]
   for _, modem in replay(events) {
-    if service_after(modem.last) is :reduced and starts.last() is some(start) {
-      expect modem.is_start_logged and modem.since == start
-    }
+    if service_after(modem.last) is not :reduced { continue }
+    expect recent.first_where(event => event.bonded > 0)?.at == modem.since
+    expect modem.is_start_logged == starts.has(modem.since)
+  }
+}
+
+test "a reboot at any time leaves a modem's duration as it was" (
+  first: Channels,
+  steps: List<Step>,
+  reboot_minutes: List<u8>,
+) {
+  (events, _) = live_through(first, steps)
+  reboots = reboot_minutes.map(minute => Event {
+    at: at("00:00") + 1m * Int(minute) + 30s,
+    node: "N1",
+    mac: 1,
+    bonded: 0,
+    provisioned: 3,
+    change: :status,
+  })
+
+  for mac, modem in replay(events) {
+    if service_after(modem.last) is not :reduced { continue }
+    back = Event { ..modem.last, at: at("23:00"), change: :status }
+    rebooted = replay(events + reboots + [back])[mac]
+    expect rebooted.since == modem.since and rebooted.is_start_logged == modem.is_start_logged
   }
 }
