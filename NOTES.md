@@ -4,8 +4,6 @@
 - **What is the operator's line format?** SPEC.md names it but gives no description or sample, so
   the tool reads a format of our own, which README.md describes. Check it against a real log before
   the first run. Only src/events.stet knows how a line is laid out.
-- **Does going offline restart "how long it has been reduced"?** We say yes: the time counts from
-  the start of the modem's latest unbroken stretch of reduced bonding.
 - **Should a modem that was reduced yesterday, and logged nothing today, be listed?** The tool knows
   only the logs that it's given, so it isn't. Passing the earlier logs too brings it back.
 - **Should a last line with no line ending be reported?** We accept it. So a log that's cut off
@@ -38,8 +36,11 @@
 - Node names have to match the roster's exactly, including their case.
 - A modem's lost channels are those lost and not restored since it last had full bonding. The counts
   overrule them, so if the logs name more than are missing, the digest says "lost 1 of 2, 3".
-- A duration is exact if the stretch's first line lost every channel that's missing, or restored
-  every one that's bonded. Otherwise, as when a `status` line first shows it, it's "at least".
+- A duration counts from the modem's first reduced event since it last had full bonding, or since
+  its events begin. Going offline doesn't restart it, and time offline before that event isn't
+  counted.
+- A duration is exact only if that first event lost every channel that it shows missing. Otherwise,
+  as with a `status` or `restored` line, it's "at least".
 - A damaged log line is reported and skipped, and every digest says that it may be incomplete.
 - A log that holds nothing besides blank lines and comments is named to the engineer, and the
   digests don't mention it. If no log has a usable event, the run gives its warnings and stops.

@@ -11,10 +11,11 @@ pub fn service_after(event: Event) -> Service {
 pub data Modem {
   // The latest event, which gives the modem's node and its counts.
   last: Event,
-  // When the logs first show the modem's current service. If that's reduced bonding, it may have
-  // begun earlier, unless `is_start_logged`.
+  // Whether it has had a reduced event since it last had full bonding. Going offline leaves this.
+  has_been_reduced: Bool = false,
+  // If so, the time of the first one. The trouble may have begun earlier, unless `is_start_logged`.
   since: Moment,
-  is_start_logged: Bool,
+  is_start_logged: Bool = false,
   // The channels that were lost, and not restored, since the modem last had full bonding.
   lost: Set<Channel>,
 }
@@ -59,6 +60,17 @@ pub fn replay(take events: List<Event>) -> Map<Mac, Modem> {
     }
 
     invariant every done in events[..index] { modems.has(done.mac) }
+    invariant every done in events[..index] {
+      if is_reduced(done) and is_never_full_from(done.at, done.mac, events[..index]) {
+        modems.get(done.mac) is some(modem) and modem.has_been_reduced and modem.since <= done.at
+      }
+    }
+
+    invariant every _, modem in modems {
+      if is_reduced(modem.last) or modem.has_been_reduced {
+        modem.has_been_reduced and begins_at_a_reduced_reading(modem, events[..index])
+      }
+    }
 
     if edit modems.get(event.mac) is some(modem) {
       modem.apply(event)
@@ -98,25 +110,26 @@ spec fn begins_at_a_reduced_reading(modem: Modem, events: [Event]) -> Bool {
 }
 
 fn first_seen(event: Event) -> Modem {
-  var modem = Modem { last: event, since: event.at, is_start_logged: is_start(event), lost: Set() }
-  modem.track_channels(event)
+  var modem = Modem { last: event, since: event.at, lost: Set() }
+  modem.apply(event)
   modem
 }
 
-// True if the modem had full bonding or none until this event, because the event lost every channel
-// that's missing, or restored every one that's bonded.
+// True if the modem had full bonding until this event, because the event lost every channel that's
+// missing.
 fn is_start(event: Event) -> Bool {
-  match event.change {
-    :status => false
-    :lost(channels) => Set.of(channels).size >= event.provisioned - event.bonded
-    :restored(channels) => Set.of(channels).size >= event.bonded
-  }
+  event.change is :lost(channels) and Set.of(channels).size >= event.provisioned - event.bonded
 }
 
 fn Modem.apply(edit self, event: Event) {
-  if service_after(event) != service_after(@last) {
-    @since = event.at
-    @is_start_logged = is_start(event)
+  match service_after(event) {
+    :full => @has_been_reduced = false
+    :reduced => if not @has_been_reduced {
+      @has_been_reduced = true
+      @since = event.at
+      @is_start_logged = is_start(event)
+    }
+    :offline => {}
   }
 
   @last = event
