@@ -230,6 +230,44 @@ test "an empty log among others is named, and the digests don't mention it" with
   })
 }
 
+fn cut_off_warning(name: Str) -> Text {
+  "partial-digest: {name} may be cut off, since its last line doesn't end in LF\n"
+}
+
+test "a log that breaks off inside an event is reported, and names no channel" with scenarios {
+  with_tool(() => {
+    write_file("cut.log", log_line("08:00 N1 a 31/32 lost 1") + each("", "7", "7\r"))
+    expect dry_run("cut.log") == CommandResult {
+      exit_code: 1,
+      stdout: "wrote 2 digests to out.mbox\n",
+      stderr: cut_off_warning("cut.log"),
+    }
+
+    expect saved_mails()[0].1.lines()[1..4] == [
+      "",
+      "Node N1: 1 reduced, 0 offline, of 1 modem in the logs",
+      "  00:00:00:00:00:0a  31/32  for at least 15h 00m  lost 1 unnamed channel",
+    ]
+  })
+}
+
+test "a log may be cut off whatever its last line holds" with scenarios {
+  with_tool(() => {
+    write_file("cut.log", log_of(["07:00 N1 a 8/8 status"]) + each("# the e", " ", "\r"))
+    expect dry_run("cut.log day.log").stderr == cut_off_warning("cut.log")
+    expect saved_mails() == [("ann@x.example", anns_digest), ("bo@x.example", bos_digest)]
+
+    write_file("cut.log", log_line("08:00 N1 a 30/32 lost 17,"))
+    expect dry_run("cut.log") == CommandResult {
+      exit_code: 2,
+      stderr: "cut.log:1: skipped: expected an event such as status, lost 17,18 or restored 17\n"
+        + cut_off_warning("cut.log")
+        + "partial-digest: skipped 1 damaged line\n"
+        + "partial-digest: no line of the logs could be read\n",
+    }
+  })
+}
+
 fn refusal(message: Str) -> CommandResult {
   CommandResult { exit_code: 2, stderr: "partial-digest: {message}\n" }
 }
@@ -361,6 +399,18 @@ test "a relay that's down or can't be trusted gets nothing, and everyone is name
     expect result.stderr.lines().map(line => "{line.split(':').get(1) else ""}")
       == [" not sent to ann@x.example", " not sent to bo@x.example"]
     expect since.outgoing_calls("").is_empty()
+  })
+}
+
+test "empty and cut-off logs are reported before any mail, and a failed mail outranks them"
+    with scenarios {
+  with_tool(() => {
+    write_file("east.log", "")
+    write_file("cut.log", log_line("08:00 N1 a 31/32 lost 1"))
+    set_peer("relay", :down)
+    result = run_command("{usual} east.log cut.log")
+    expect result.exit_code == 3
+    expect result.stderr.starts_with(empty_log_warning("east.log") + cut_off_warning("cut.log"))
   })
 }
 
