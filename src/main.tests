@@ -268,6 +268,27 @@ test "a log may be cut off whatever its last line holds" with scenarios {
   })
 }
 
+test "wherever a log is cut, no wrong channel is named, and exit code 0 means a whole line"
+    with scenarios {
+  log = log_of(["08:00 N1 a 30/32 lost 17,28"])
+    + "# noon\r\n{log_line("13:00 N1 a 29/32 lost 19")}\r\n"
+    + log_of(["14:00 N1 a 30/32 restored 28"])
+  with_tool(() => {
+    for size in 1..=log.size {
+      write_file("cut.log", log[..size])
+      result = dry_run("cut.log")
+      is_whole = log[size - 1] == '\n'
+      expect (result.exit_code == 0) == is_whole
+      expect result.stderr.contains(cut_off_warning("cut.log")) == not is_whole
+      if result.exit_code == 2 { continue }
+
+      (_, some(lost)) = saved_mails()[0].1.lines()[3].cut_text("  lost ") else panic("not listed")
+      names = lost.cut_text(" and ").0.trim_prefix("2 of ").split(',').map(name => name.trim())
+      expect lost == "2 unnamed channels" or names.all(name => name is "17" | "19" | "28")
+    }
+  })
+}
+
 fn refusal(message: Str) -> CommandResult {
   CommandResult { exit_code: 2, stderr: "partial-digest: {message}\n" }
 }
@@ -332,7 +353,8 @@ test "however its lines end, no event of a log is lost without a warning" (
     } else if event_count == 0 {
       expect result.exit_code == 2
     } else {
-      expect result.exit_code == 0 and saved_mails()[0].1.count("  7/8  ") == event_count
+      expect result.exit_code == if log.ends_with("\n") { 0 } else { 1 }
+      expect saved_mails()[0].1.count("  7/8  ") == event_count
     }
   })
 }

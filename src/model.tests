@@ -174,10 +174,17 @@ fn Line.problem(self) -> Text? {
 
 fn Day.readings(self) -> List<Reading> { @logs.flat_map(log => log.readings()) }
 
+fn LogFile.is_cut_off(self) -> Bool {
+  not @has_final_newline and @lines.last() is some(line) and line is not :blank
+}
+
 fn LogFile.readings(self) -> List<Reading> {
   var readings = List<Reading>()
-  for line in @lines {
-    if line is :event(reading) and line.problem() is none { readings.push(reading) }
+  for index, line in @lines {
+    if line is :event(reading) and line.problem() is none {
+      is_cut = @is_cut_off() and index == @lines.size - 1
+      readings.push(if is_cut { Reading { ..reading, kind: :status } } else { reading })
+    }
   }
 
   readings
@@ -211,6 +218,13 @@ pub fn Day.expected_warnings(self) -> Text {
   for index, log in @logs {
     if log.lines.all(line => line is :comment | :blank) {
       text.add("partial-digest: {log_name(index)} is empty, or has only blank lines and comments\n")
+    }
+  }
+
+  for index, log in @logs {
+    if log.is_cut_off() {
+      text.add("partial-digest: {log_name(index)} may be cut off, ")
+      text.add("since its last line doesn't end in LF\n")
     }
   }
 
