@@ -6,8 +6,6 @@
   the first run. Only src/events.stet knows how a line is laid out.
 - **Should a modem that was reduced yesterday, and logged nothing today, be listed?** The tool knows
   only the logs that it's given, so it isn't. Passing the earlier logs too brings it back.
-- **Should a last line with no line ending be reported?** We accept it. So a log that's cut off
-  inside `lost 17` says that channel 1 was lost, with no warning.
 - **Should the run stop if the relay greets us and then hangs, or puts off every mail?** We go on to
   each technician, since it may recover. A hang costs 10 to 15 minutes for each of them.
 - **Should sending go on after the output pipe closes?** The run ends there with 141, as other
@@ -28,6 +26,7 @@
 9. Nobody is mailed from logs that hold no usable event.
 10. An event that's dated after the digest's time never changes which modems are listed, or what's
     said of them.
+11. Exit code 0 means that no log was empty or ended in mid-line, and that no line was skipped.
 
 ## Other rules that a user would notice
 - A modem's last known state is its event with the latest time, to the microsecond. In a tie, the
@@ -44,6 +43,9 @@
 - A damaged log line is reported and skipped, and every digest says that it may be incomplete.
 - A log that holds nothing besides blank lines and comments is named to the engineer, and the
   digests don't mention it. If no log has a usable event, the run gives its warnings and stops.
+- A log whose last line has no LF, whatever that line holds, is reported as "may be cut off", and
+  the digests don't mention it. An event on that line is read as `status`, and a damaged one is
+  skipped.
 - A damaged line's node is checked against the roster too, if a MAC address follows it, or if it
   stands between a time and another word.
 - An event that's dated after the digest's time is a damaged line. One at exactly that time counts.

@@ -111,24 +111,26 @@ spec fn is_rostered_or_reported(node: Str, rows: [Assignment]) -> Bool {
 
 spec fn were_flawed_logs_reported() -> Bool {
   any read_logs returned logs {
-    every file in logs.files {
-      if file.is_empty {
-        was_warned("{file.name} is empty, or has only blank lines and comments")
-      }
-    }
+    every file in logs.files { is_whole_or_reported(file) }
   }
+}
+
+spec fn is_whole_or_reported(file: LogFile) -> Bool {
+  (not file.is_empty or was_warned("{file.name} is empty, or has only blank lines and comments"))
+    and (not file.is_cut_off
+      or was_warned("{file.name} may be cut off, since its last line doesn't end in LF"))
 }
 
 spec fn was_warned(warning: Str) -> Bool {
   any warn(message) returned _ { message == warning }
 }
 
-// True if the roster has every node, no log was empty, and no line was skipped.
+// True if the roster has every node, no log was empty or cut off, and no line was skipped.
 spec fn were_inputs_sound() -> Bool {
   any read_roster returned rows {
     any read_logs returned logs {
       logs.skipped_lines == 0
-        and (every file in logs.files { not file.is_empty })
+        and (every file in logs.files { not file.is_empty and not file.is_cut_off })
         and every event in logs.events { is_rostered(event.node, rows) }
     }
   }

@@ -41,18 +41,27 @@ pub fn is_node_name(name: Str) -> Bool {
   not name.is_empty() and name.chars.all(c => not c.is_space() and not c.is_unsafe_to_print())
 }
 
-// Returns the line's event, for digests that are made at `now`. A later date means a wrong clock,
-// and that event would outrank every true one.
+// Returns the event in a line, which comes with its ending, for digests that are made at `now`.
 pub fn usable_event(line: [u8], now: Moment) -> Event? {
   claim before parse_event(parsed) { parsed == line }
   claim fails == (parse_event failed _ or any parse_event returned some(event) { event.at > now })
-  claim if succeeds {
+  claim if succeeds and line.ends_with("\n") {
     any parse_event returned parsed { result == parsed }
   }
 
+  claim if succeeds and not line.ends_with("\n") {
+    any parse_event returned parsed {
+      result == parsed.map(event => Event { ..event, change: :status })
+    }
+  }
+
   event = try parse_event(line)
+
+  // A clock must be wrong, and this event would outrank every true one.
   if event.at > now { fail LineProblem.in_future }
-  event
+
+  // "lost 1" may be the start of "lost 17". The counts are whole, since a word follows them.
+  if line.ends_with("\n") { event } else { Event { ..event, change: :status } }
 }
 
 // Returns none for a blank line or a comment.

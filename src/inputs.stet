@@ -1,6 +1,7 @@
 // Reads the roster and the logs from their files.
 import cli
 import io
+import streams
 import system
 import ./events { Event, LineProblem, Node, node_in_damaged, usable_event }
 import ./roster { Assignment, RosterError, parse_roster }
@@ -15,8 +16,15 @@ pub data Logs {
   files: List<LogFile> = [],
 }
 
-// What's known of a log as a whole. An empty one holds nothing besides blank lines and comments.
-pub data LogFile { name: Text, is_empty: Bool }
+pub data LogFile {
+  name: Text,
+  // It holds nothing besides blank lines and comments.
+  is_empty: Bool,
+  // Its last line has no LF.
+  is_cut_off: Bool,
+}
+
+const byte_order_mark = "\u{feff}"
 
 pub fn read_roster(file: cli.File) -> List<Assignment> {
   // The rows are all that the parser found in the whole of this file.
@@ -84,17 +92,18 @@ fn Logs.add_file(edit self, file: cli.File, now: Moment) -> LogFile {
   claim if succeeds {
     result.name == file.text()
       and result.is_empty == (usable_events().is_empty() and damaged_lines() == 0)
+      and result.is_cut_off == was_a_line_unended()
   }
 
   claim before usable_event(_, limit) { limit == now }
   claim every event in @events { (old @events).has(event) or event.at <= now }
   claim before io.reader(path) { identical(path, file.path()) }
-  claim if succeeds { io.Reader.each_line returned _ }
+  claim if succeeds { each_line_with_ending returned _ }
 
   count_before = @events.size + @skipped_lines
-  var line_number = 0
-  io.reader(file.path()).each_line(line => {
-    line_number += 1
+  var is_cut_off = false
+  each_line_with_ending(io.reader(file.path()), (line_number, line) => {
+    if not line.ends_with("\n") { is_cut_off = true }
     parsed = usable_event(line, now) catch LineProblem(problem) {
       Log.line(system.unquoted_line("{file.text()}:{line_number}: skipped: {problem.message}"))
       @skipped_lines += 1
@@ -105,7 +114,29 @@ fn Logs.add_file(edit self, file: cli.File, now: Moment) -> LogFile {
     if parsed is some(event) { @events.push(event) }
   })
 
-  LogFile { name: file.text(), is_empty: @events.size + @skipped_lines == count_before }
+  LogFile { name: file.text(), is_empty: @events.size + @skipped_lines == count_before, is_cut_off }
+}
+
+// `Reader.each_line` drops the endings, so it can't show whether the last line had one.
+fn each_line_with_ending(take input: io.Reader, handle: fn(Size, [u8])) {
+  claim if succeeds { io.Reader.next returned none }
+
+  var lines = streams.LineReader.new(system.no_limit)
+  loop {
+    has_line = lines.next(() => input.next()) catch streams.LineTooLong(_) {
+      panic("no limit is set")
+    }
+
+    if not has_line { return }
+    var line = lines.line_with_ending()
+    if lines.number == 1 { line = line.strip_prefix(byte_order_mark) else line }
+    handle(lines.number, line)
+  }
+}
+
+spec fn was_a_line_unended() -> Bool {
+  (any usable_event(line, _) returned _ { not line.ends_with("\n") })
+    or any usable_event(line, _) failed { not line.ends_with("\n") }
 }
 
 spec fn usable_events() -> [Event] { usable_event.calls.filter_map(call => call.result else none) }

@@ -9,7 +9,7 @@ import system
 import server/mail
 import ./digests { Digest, has_distinct_recipients, plan_digests }
 import ./events { Event }
-import ./inputs { InputError, Logs, read_logs, read_roster }
+import ./inputs { InputError, LogFile, Logs, read_logs, read_roster }
 import ./mailbox { may_replace, save_mailbox }
 import ./modems { is_last_known }
 import ./nodes { report_events }
@@ -94,8 +94,8 @@ claim before deliver(_, _) {
   any cli.read<Options> returned options { options.dry_run is none }
 }
 
-// The engineer is told of each node that the roster lacks, and each empty log, before any mail
-// leaves.
+// The engineer is told of each node that the roster lacks, and each log that's empty or cut off,
+// before any mail leaves.
 claim before deliver(_, _) { were_missing_nodes_reported() }
 claim before deliver(_, _) { were_flawed_logs_reported() }
 
@@ -216,6 +216,12 @@ fn warnings_about(logs: Logs, assignments: [Assignment]) -> List<Text> {
     }
   }
 
+  claim every file in logs.files {
+    if file.is_cut_off {
+      result.has("{file.name} may be cut off, since its last line doesn't end in LF")
+    }
+  }
+
   claim if logs.skipped_lines > 0 { not result.is_empty() }
 
   var warnings = unrostered_nodes(logs.events, logs.skipped_nodes, assignments)
@@ -225,6 +231,9 @@ fn warnings_about(logs: Logs, assignments: [Assignment]) -> List<Text> {
   warnings += logs.files
     .filter(file => file.is_empty)
     .map(file => "{file.name} is empty, or has only blank lines and comments")
+  warnings += logs.files
+    .filter(file => file.is_cut_off)
+    .map(file => "{file.name} may be cut off, since its last line doesn't end in LF")
   if logs.skipped_lines > 0 {
     warnings.push("skipped {logs.skipped_lines.with_noun("damaged line", "damaged lines")}")
   }

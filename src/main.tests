@@ -282,7 +282,8 @@ test "wherever a log is cut, no wrong channel is named, and exit code 0 means a 
       expect result.stderr.contains(cut_off_warning("cut.log")) == not is_whole
       if result.exit_code == 2 { continue }
 
-      (_, some(lost)) = saved_mails()[0].1.lines()[3].cut_text("  lost ") else panic("not listed")
+      body = saved_mails()[0].1
+      lost = body.cut_text("  lost ").1?.cut('\n').0 else panic("not listed")
       names = lost.cut_text(" and ").0.trim_prefix("2 of ").split(',').map(name => name.trim())
       expect lost == "2 unnamed channels" or names.all(name => name is "17" | "19" | "28")
     }
@@ -315,6 +316,16 @@ test "a log whose lines end in a lone CR isn't taken for a quiet day" with scena
     write_file("cr.log", "# heading\r{log_line("08:00 N1 a 7/8 lost 1")}\r")
     expect dry_run("cr.log").exit_code == 2
     expect read_file("out.mbox") is none
+  })
+}
+
+test "a byte-order mark is ignored at the start of a log, and nowhere else" with scenarios {
+  with_tool(() => {
+    line = "\u{feff}{log_of(["08:00 N1 a 7/8 lost 1"])}"
+    write_file("marked.log", line)
+    expect dry_run("marked.log").exit_code == 0
+    write_file("marked.log", line + line)
+    expect dry_run("marked.log").stderr.starts_with("marked.log:2: skipped: expected a time")
   })
 }
 
