@@ -311,6 +311,18 @@ test "input that can't be used stops the run before any digest" with scenarios {
   })
 }
 
+test "a second roster is refused, so the first one's technicians aren't dropped" with scenarios {
+  with_tool(() => {
+    write_file("other.csv", "node,email\nN1,cy@x.example\nN2,cy@x.example\n")
+    since = checkpoint()
+    again = each("--roster other.csv", "--roster=other.csv", "--roster roster.csv")
+    result = run_command("{usual} {each("", "--dry-run out.mbox")} day.log {again}")
+    expect result.exit_code == 2 and result.stdout == ""
+    expect result.stderr.starts_with("partial-digest: --roster ")
+    expect read_file("out.mbox") is none and since.outgoing_calls("").is_empty()
+  })
+}
+
 test "a log whose lines end in a lone CR isn't taken for a quiet day" with scenarios {
   with_tool(() => {
     write_file("cr.log", "# heading\r{log_line("08:00 N1 a 7/8 lost 1")}\r")
