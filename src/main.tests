@@ -323,6 +323,37 @@ test "a second roster is refused, so the first one's technicians aren't dropped"
   })
 }
 
+table Argument  | words: Str         | technician: Str? = none {
+  spaced_roster | "--roster ann.csv" | "ann@x.example"
+  joined_roster | "--roster=bo.csv"  | "bo@x.example"
+  sender        | "--from=--roster@x.example"
+  now           | "--now 2027-01-06T23:00:00Z"
+  mailbox       | "--dry-run out.mbox"
+  log           | "day.log"
+}
+
+test "however the command is written, it serves each roster that it names, or is refused" (
+  arguments: List<Argument>,
+) with scenarios {
+  technicians = arguments.filter_map(argument => argument.technician)
+  with_tool(() => {
+    for name in ["ann", "bo"] {
+      write_file("{name}.csv", "node,email\nN1,{name}@x.example\nN2,{name}@x.example\n")
+    }
+
+    // After "--", this is a log's name. Only --roster is refused if it's repeated.
+    write_file("--roster", log_of(["08:00 N1 a 7/8 lost 1"]))
+    words = arguments.map(argument => argument.words).join(" ")
+    others = "--from noc@x.example --now 2027-01-06T23:00:00Z --dry-run out.mbox"
+    result = run_command("{others} {words} -- --roster")
+    if technicians.size == 1 {
+      expect result.exit_code == 0 and saved_letters()[0].to == technicians[0]
+    } else {
+      expect result.exit_code == 2 and result.stderr.starts_with("partial-digest: --roster ")
+    }
+  })
+}
+
 test "a log whose lines end in a lone CR isn't taken for a quiet day" with scenarios {
   with_tool(() => {
     write_file("cr.log", "# heading\r{log_line("08:00 N1 a 7/8 lost 1")}\r")
