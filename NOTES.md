@@ -50,7 +50,8 @@
   stands between a time and another word.
 - An event that's dated after the digest's time is a damaged line. One at exactly that time counts.
   Without `--now`, the digest's time is taken once, just before the logs are read.
-- Any mistake in the roster stops the run. If `--roster` is given twice, only the last is read.
+- Any mistake in the roster stops the run, and so does a second `--roster`. If another option is
+  repeated, its last value is used.
 - Addresses that differ only in case are one technician. Two aliases of one mailbox are two.
 - A technician with nothing to fix still gets a digest.
 - A digest has its nodes in the roster's order, and each node's longest-reduced modems first. Its

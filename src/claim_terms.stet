@@ -147,7 +147,8 @@ spec fn did_a_delivery_fail() -> Bool {
 }
 
 spec fn was_something_refused(options: Options) -> Bool {
-  smtp.Address.parse(options.sender) is none
+  is_roster_repeated returned true
+    or smtp.Address.parse(options.sender) is none
     or read_roster failed _
     or read_logs failed _
     or (any read_logs returned logs { logs.events.is_empty() })

@@ -155,6 +155,10 @@ fn run(options: Options) -> Outcome {
   claim before deliver(_, _) { were_missing_nodes_reported() }
   claim before deliver(_, _) { were_flawed_logs_reported() }
 
+  if is_roster_repeated() {
+    fail InputError { message: "--roster can be given only once" }
+  }
+
   sender = smtp.Address.parse(options.sender)
     else fail InputError { message: "--from has to be an email address" }
   assignments = read_roster(options.roster)
@@ -198,6 +202,14 @@ fn run(options: Options) -> Outcome {
 
   if not is_delivered { return :not_all_delivered }
   if warnings.is_empty() { :delivered } else { :delivered_with_warnings }
+}
+
+// `cli.read` keeps only the last. It can refuse every repeated option, but not just this one, and
+// with a List the help would say that it can be repeated.
+fn is_roster_repeated() -> Bool {
+  arguments = Env.args()
+  options = arguments[..arguments.find_where(word => word == "--") else arguments.size]
+  options.count(word => word == "--roster" or word.starts_with("--roster=")) > 1
 }
 
 fn warnings_about(logs: Logs, assignments: [Assignment]) -> List<Text> {
