@@ -1,17 +1,7 @@
 # Notes
 
 ## Open questions
-- **What is the operator's line format?** SPEC.md names it but gives no description or sample, so
-  the tool reads a format of our own, which README.md describes. Check it against a real log before
-  the first run. Only src/events.stet knows how a line is laid out.
-- **Should a modem that was reduced yesterday, and logged nothing today, be listed?** The tool knows
-  only the logs that it's given, so it isn't. Passing the earlier logs too brings it back.
-- **Should the run stop if the relay greets us and then hangs, or puts off every mail?** We go on to
-  each technician, since it may recover. A hang costs 10 to 15 minutes for each of them.
-- **Should sending go on after the output pipe closes?** The run ends there with 141, as other
-  commands do. So with `| head -1`, two technicians are mailed, and only one of them is named.
-- **Should a dry run refuse an empty file?** It replaces one, so that `mktemp` works. But then
-  `--dry-run logs/*.log` replaces the first log if that's empty.
+None.
 
 ## Rules that must always hold
 1. A modem is listed if and only if its last known bonded count is below its provisioned count and
@@ -29,6 +19,8 @@
 11. Exit code 0 means that no log was empty or ended in mid-line, and that no line was skipped.
 
 ## Other rules that a user would notice
+- A modem that's in none of the given logs isn't listed, even if it was reduced yesterday. Passing
+  the earlier logs too brings it back.
 - A modem's last known state is its event with the latest time, to the microsecond. In a tie, the
   later line wins, with the files taken in the order given.
 - A modem that moves to another node counts only for the new one.
@@ -61,6 +53,11 @@
 - One refused mail doesn't stop the others. If the relay itself is down, refuses the login, or wants
   one before it hears of any recipient, the run stops and names everyone who wasn't mailed. A login
   that's refused for good is tried only once.
+- A relay that greets us and then hangs, or puts off every mail, is tried for each technician. A
+  hang costs 10 to 15 minutes for each of them.
 - A dry run replaces its mailbox, and refuses a file that's neither empty nor an earlier dry run's.
+  So `--dry-run logs/*.log` replaces the first log if that's empty.
+- A closed output pipe ends the run. So with `| head -1`, two technicians are mailed, and only one
+  of them is named.
 - If standard output can't be written, as on a full disk, the digests are still delivered, and a run
   that would have exited with 0 exits with 101.

@@ -226,6 +226,17 @@ def a_killed_run_has_printed_who_was_mailed(step, stop_signal):
     assert all(text_of(mail).endswith("lost 17\n") for mail in relay.mails), step
 
 
+def a_closed_output_pipe_ends_the_run():
+    relay = Relay()
+    command = command_for([("N1", "ann"), ("N1", "bo")], "--no-tls", "day.log")
+    reader, writer = os.pipe()
+    os.close(reader)
+    result = subprocess.run(command, env={"SMTP": relay.address}, stdout=writer, timeout=120)
+    os.close(writer)
+    assert result.returncode == -signal.SIGPIPE, result  # A shell shows this as 141.
+    assert relay.recipients() == ["ann"]
+
+
 with open("day.log", "w") as log:
     log.write("2027-01-06T08:00:00Z N1 00:1a:2b:3c:4d:5e 31/32 lost 17\n")
 one_failure_costs_only_its_own_mail()
@@ -234,6 +245,7 @@ a_relay_that_needs_a_login_for_any_mail_is_asked_once()
 tls_is_required_unless_turned_off()
 a_login_is_sent_over_tls()
 a_sent_mail_says_what_the_dry_run_says()
+a_closed_output_pipe_ends_the_run()
 for step in ["connect", "EHLO", "MAIL", "RCPT", "DATA", "final dot"]:
     for stop_signal in [signal.SIGKILL, signal.SIGTERM]:
         a_killed_run_has_printed_who_was_mailed(step, stop_signal)

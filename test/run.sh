@@ -33,6 +33,14 @@ expect_text out.mbox '00:1a:2b:3c:4d:5e  30/32  for 15h 00m  lost 17, 18'
 sed s/N1/N9/ day.log | expect_exit 1 "$@" --dry-run out.mbox /dev/stdin
 expect_text err 'node N9 is in the logs but not in the roster'
 
+# A pipe looks finished even if its writer died.
+head -c 54 day.log | expect_exit 1 "$@" --dry-run out.mbox /dev/stdin
+expect_text err '/dev/stdin may be cut off'
+expect_text out.mbox '31/32  for at least 15h 00m  lost 1 unnamed channel'
+
+expect_exit 101 sh -c '"$@" > /dev/full' sh "$@" --dry-run full.mbox day.log
+expect_text full.mbox 'To: ann@x.example'
+
 expect_exit 2 "$@" --dry-run out.mbox missing.log
 expect_text err 'no such file or folder'
 
