@@ -44,6 +44,8 @@ pub fn is_node_name(name: Str) -> Bool {
 // Returns the event in a line, which comes with its ending, for digests that are made at `now`.
 pub fn usable_event(line: [u8], now: Moment) -> Event? {
   claim before parse_event(parsed) { parsed == line }
+
+  // A line that parses is refused only for its date, and is changed only if it has no LF.
   claim fails == (parse_event failed _ or any parse_event returned some(event) { event.at > now })
   claim if succeeds and line.ends_with("\n") {
     any parse_event returned parsed { result == parsed }

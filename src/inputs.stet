@@ -57,6 +57,7 @@ pub fn read_logs(files: [cli.File], now: Moment) -> Logs {
     Logs.add_file.calls.size == files.size and Logs.add_file never failed
   }
 
+  // Every line is judged by the same time, and no later event gets through.
   claim before Logs.add_file(_, _, limit) { limit == now }
   claim if succeeds {
     every event in result.events { event.at <= now }
