@@ -53,6 +53,19 @@ pub fn replay(take events: List<Event>) -> Map<Mac, Modem> {
   }
 
   events.sort_by_int(event => event.at.micros())
+
+  // The sort keeps every event, and is stable. These steps make the proof much quicker.
+  prove every event in events {
+    if is_last_known(event, events) { is_last_known(event, old events) }
+  }
+
+  prove every event in old events {
+    events.has(event)
+      and if is_never_full_from(event.at, event.mac, old events) {
+        is_never_full_from(event.at, event.mac, events)
+      }
+  }
+
   var modems = Map<Mac, Modem>()
   for index, event in events {
     invariant every mac, modem in modems {
