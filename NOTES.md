@@ -1,7 +1,9 @@
 # Notes
 
 ## Open questions
-None.
+- A disk can fail a save after the new state file has taken the old one's place. The ticket wants
+  exit 2 when a run can't save, and also an untouched file after exit 2. Here the second wins: if
+  the file was or may have been replaced, the run delivers nothing and exits 3. Is that right?
 
 ## Rules that must always hold
 1. A modem is listed if and only if its last known bonded count is below its provisioned count and
@@ -10,17 +12,36 @@ None.
 3. A modem counts once for its node, however many channels it lost.
 4. No technician gets more than one mail from a run.
 5. A technician's mail covers the nodes that the roster gives them, and no others.
-6. The engineer is told of every node that's in the logs but not in the roster.
+6. The engineer is told of every node that the roster lacks, if it's in the logs or a remembered
+   modem on it is still reduced.
 7. A dry run mails nobody.
 8. A run that exits with 0 or 1 has sent or written every technician's digest, whole.
 9. Nobody is mailed from logs that hold no usable event.
 10. An event that's dated after the digest's time never changes which modems are listed, or what's
     said of them.
-11. Exit code 0 means that no log was empty or ended in mid-line, and that no line was skipped.
+11. Exit code 0 means that no log was empty or ended in mid-line, that no line was skipped, and that
+    the run didn't start afresh.
+12. Night by night, a digest says of each node just what one run given all those nights' usable
+    events would, unless an event arrived older than its modem's remembered one.
+13. Repeating a run, with the same logs and `--now`, gives the same digests.
+14. Exit 2, or a dry run without `--save`, leaves the state file untouched. A killed run leaves the
+    old file or the new one, whole.
+15. No remembered modem is ever forgotten, whatever the roster.
+16. A run that's to save its state delivers nothing until it has.
 
 ## Other rules that a user would notice
-- A modem that's in none of the given logs isn't listed, even if it was reduced yesterday. Passing
-  the earlier logs too brings it back.
+- Without `--state`, a modem that's in none of the given logs isn't listed, even if it was reduced
+  yesterday. With it, "in the logs" in a digest or a warning includes the remembered ones.
+- An event that's older than its modem's remembered last event is silently ignored, and one with
+  the same time counts as the later. An ignored event is still a usable one, and its node is still
+  checked against the roster.
+- "May be incomplete" counts only the lines of the given logs, and not an earlier night's.
+- A state file is refused if it can't be read, wasn't saved by this program, is empty, damaged or cut
+  short, is also the mailbox, or holds an event that's dated after the digest's time.
+- If another run saves the state file after this one has read it, this one can't save, and exits 2.
+  So neither's events are lost without a word.
+- A duration is in days and hours from 48 hours on, rounded down. "Last seen" takes more than 24
+  hours since the last event, and "not seen for 30 days" more than 30 times that.
 - A modem's last known state is its event with the latest time, to the microsecond. In a tie, the
   later line wins, with the files taken in the order given.
 - A modem that moves to another node counts only for the new one.
@@ -42,8 +63,8 @@ None.
   stands between a time and another word.
 - An event that's dated after the digest's time is a damaged line. One at exactly that time counts.
   Without `--now`, the digest's time is taken once, just before the logs are read.
-- Any mistake in the roster stops the run, and so does a second `--roster`. If another option is
-  repeated, its last value is used.
+- Any mistake in the roster stops the run, and so does a second `--roster` or `--state`. If another
+  option is repeated, its last value is used.
 - Addresses that differ only in case are one technician. Two aliases of one mailbox are two.
 - A technician with nothing to fix still gets a digest.
 - A digest has its nodes in the roster's order, and each node's longest-reduced modems first. Its
@@ -58,6 +79,6 @@ None.
 - A dry run replaces its mailbox, and refuses a file that's neither empty nor an earlier dry run's.
   So `--dry-run logs/*.log` replaces the first log if that's empty.
 - A closed output pipe ends the run. So with `| head -1`, two technicians are mailed, and only one
-  of them is named.
+  of them is named. With `--state`, the line about saving comes first, so one is mailed, unnamed.
 - If standard output can't be written, as on a full disk, the digests are still delivered, and a run
   that would have exited with 0 exits with 101.
