@@ -3,15 +3,16 @@
 import random
 
 // Each is a number of milliseconds before the run, from the earliest to one that's in the future.
-// They lie on both sides of a whole minute, hour and day.
+// They lie on both sides of a whole minute, hour and day, and of two days.
 const ages: List<Int> = [
-  176_400_000, 86_400_000, 82_800_001, 36_330_000, 3_600_000, 3_599_999, 60_000, 59_999, 1, 0, -1,
+  176_400_000, 172_800_000, 172_799_999, 86_400_000, 82_800_001, 36_330_000, 3_600_000, 3_599_999,
+  60_000, 59_999, 1, 0, -1,
 ]
 
 // These are in the order that warnings have. The last is longer than a mail's line.
 const node_names: List<Text> = ["N1", "N10", "N2", "n1", "Łódź=2E{".".repeat(80)}"]
 
-type Time = Int where 0 <= it <= 10
+type Time = Int where 0 <= it < ages.size
 type NodeId = Int where 0 <= it <= 4
 type ModemId = Int where 0 <= it < 60
 type Count = Int where 0 <= it <= 12
@@ -92,7 +93,7 @@ fn random_line(edit rng: random.Rng, modem_count: Int, max_count: Int) -> Line {
   var channels = List<Count>()
   for _ in 0..=rng.below(4) { channels.push(rng.below(13)) }
   :event(Reading {
-    time: rng.below(11),
+    time: rng.below(ages.size),
     node: rng.below(5),
     modem: rng.below(modem_count),
     bonded: rng.below(max_count + 1),
@@ -305,7 +306,12 @@ fn expected_listing(history: [Reading]) -> (Int, Text) {
   is_exact = first.kind is :lost and first.bonded + Set.of(first.channels).size >= first.provisioned
   age = ages[first.time]
   (hours, minutes) = (age / 3_600_000, age / 60_000 % 60)
-  span = if hours == 0 { "{minutes}m" } else { "{hours}h {minutes.zero_pad(2)}m" }
+  span = match hours {
+    0 => "{minutes}m"
+    1..=47 => "{hours}h {minutes.zero_pad(2)}m"
+    else => "{age / 86_400_000}d {(age % 86_400_000 / 3_600_000).zero_pad(2)}h"
+  }
+
   length = if is_exact { span } else { "at least {span}" }
 
   named = lost_in(history)

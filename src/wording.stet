@@ -121,9 +121,15 @@ fn modem_line(modem: Modem, now: Moment) -> Text {
 }
 
 fn how_long(modem: Modem, now: Moment) -> Text {
-  minutes = (now - modem.since).seconds() / 60
-  length = if minutes < 60 { "{minutes}m" } else { "{minutes / 60}h {(minutes % 60).zero_pad(2)}m" }
+  length = format_duration(now - modem.since)
   if modem.is_start_logged { length } else { "at least {length}" }
+}
+
+fn format_duration(duration: Duration) -> Text {
+  minutes = duration.seconds() / 60
+  hours = minutes / 60
+  if hours >= 48 { return "{hours / 24}d {(hours % 24).zero_pad(2)}h" }
+  if minutes < 60 { "{minutes}m" } else { "{hours}h {(minutes % 60).zero_pad(2)}m" }
 }
 
 // The counts say how many channels are missing. The logs may name fewer, if some were lost before

@@ -43,7 +43,13 @@ test "a digest says when log lines were skipped" {
 test "durations are rounded down" {
   modem = modem_after("08:00 N1 a 7/8 lost 1")
   expect [0s, 59s, 3599s, 1h, 49h].map(later => how_long(modem, at("08:00") + later))
-    == ["0m", "0m", "59m", "1h 00m", "49h 00m"]
+    == ["0m", "0m", "59m", "1h 00m", "2d 01h"]
+}
+
+test "from 48 hours on, a duration is in days and hours" {
+  expect [48h - 1us, 48h, 49h - 1us, 72h - 1us, 72h, 24h * 1000].map(format_duration)
+    == ["47h 59m", "2d 00h", "2d 00h", "2d 23h", "3d 00h", "1000d 00h"]
+  expect how_long(modem_after("08:00 N1 a 7/8 status"), at("23:00") + 48h) == "at least 2d 15h"
 }
 
 test "channels that don't match the counts aren't passed off as exact" {
