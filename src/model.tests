@@ -5,8 +5,8 @@ import random
 // Each is a number of milliseconds before the run, from the earliest to one that's in the future.
 // They lie on both sides of a whole minute, hour and day, and of two days.
 const ages: List<Int> = [
-  176_400_000, 172_800_000, 172_799_999, 86_400_000, 82_800_001, 36_330_000, 3_600_000, 3_599_999,
-  60_000, 59_999, 1, 0, -1,
+  176_400_000, 172_800_000, 172_799_999, 86_400_001, 86_400_000, 82_800_001, 36_330_000, 3_600_000,
+  3_599_999, 60_000, 59_999, 1, 0, -1,
 ]
 
 // These are in the order that warnings have. The last is longer than a mail's line.
@@ -132,9 +132,9 @@ fn LogFile.written(self) -> Text {
 
 fn Reading.written(self) -> Text {
   (zone, minutes_ahead) = [("Z", 0), ("+05:30", 330), ("-08:00", -480)][@spelling]
-  ms = ((6 * 24 + 23) * 60 + minutes_ahead) * 60_000 - ages[@time]
+  ms = run_ms + minutes_ahead * 60_000 - ages[@time]
   clock = [ms / 3_600_000 % 24, ms / 60_000 % 60, ms / 1000 % 60].map(part => part.zero_pad(2))
-  time = "2027-01-0{ms / 86_400_000}T{clock.join(":")}.{(ms % 1000).zero_pad(3)}{zone}"
+  time = "{date_at(ms)}T{clock.join(":")}.{(ms % 1000).zero_pad(3)}{zone}"
   mac = match @spelling {
     0 => mac_of(@modem)
     1 => mac_of(@modem).replace(":", "-").upper_ascii()
@@ -144,6 +144,14 @@ fn Reading.written(self) -> Text {
   channels = @channels.map(channel => "{channel}").join(",")
   event = if @kind is :status { "status" } else { "{@kind.name} {channels}" }
   "{time} {node_names[@node]} {mac} {@bonded}/{@provisioned} {event}"
+}
+
+// The time of the run, in milliseconds since the start of 2026-12-01.
+const run_ms = (36 * 24 + 23) * 3_600_000
+
+fn date_at(ms: Int) -> Text {
+  day = ms / 86_400_000 + 1
+  if day <= 31 { "2026-12-{day.zero_pad(2)}" } else { "2027-01-{(day - 31).zero_pad(2)}" }
 }
 
 // Some modems differ only in their first byte, and some only in their last.
@@ -325,7 +333,9 @@ fn expected_listing(history: [Reading]) -> (Int, Text) {
   }
 
   counts = "{last.bonded}/{last.provisioned}"
-  (first.time, "  {mac_of(last.modem)}  {counts}  for {length}  lost {lost}\n")
+  last_age = ages[last.time]
+  seen = if last_age > 86_400_000 { "  last seen {date_at(run_ms - last_age)}" } else { "" }
+  (first.time, "  {mac_of(last.modem)}  {counts}  for {length}  lost {lost}{seen}\n")
 }
 
 fn lost_in(history: [Reading]) -> List<Int> {

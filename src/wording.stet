@@ -117,7 +117,12 @@ fn modem_line(modem: Modem, now: Moment) -> Text {
 
   counts = "{modem.last.bonded}/{modem.last.provisioned}"
   trouble = "for {how_long(modem, now)}  lost {lost_channels(modem)}"
-  "  {format_mac(modem.last.mac)}  {counts}  {trouble}\n"
+  "  {format_mac(modem.last.mac)}  {counts}  {trouble}{last_seen(modem, now)}\n"
+}
+
+// An old reading may no longer be true, so the technician is told its date.
+fn last_seen(modem: Modem, now: Moment) -> Text {
+  if now - modem.last.at > 24h { "  last seen {time.date(modem.last.at)}" } else { "" }
 }
 
 fn how_long(modem: Modem, now: Moment) -> Text {

@@ -82,3 +82,10 @@ test "a duration that begins with a restored line isn't exact" {
   mail = mail_for(["02:00 N1 a 0/8 status", "20:00 N1 a 2/8 restored 1,2"])
   expect mail.text.contains("  2/8  for at least 3h 00m  ")
 }
+
+test "a modem whose last event is more than 24 hours old has that event's date" {
+  modem = states.replay(events_of(["01:00 N1 a 7/8 lost 1", "23:59 N1 a 7/8 status"])).values()[0]
+  expect modem_line(modem, at("23:59") + 24h) == "  00:00:00:00:00:0a  7/8  for 46h 59m  lost 1\n"
+  expect modem_line(modem, at("23:59") + 24h + 1us)
+    == "  00:00:00:00:00:0a  7/8  for 46h 59m  lost 1  last seen 2027-01-06\n"
+}
