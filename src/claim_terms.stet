@@ -14,7 +14,7 @@ spec fn is_made_for(options: Options, message: smtp.Mail) -> Bool {
           and context.skipped_lines == logs.skipped_lines
           and context.sender.as_str() == options.sender
           and (options.now is none or options.now == context.now)
-          and any planned in plan_digests(rows, report_events(logs.events)) {
+          and any planned in plan_digests(rows, report_events(logs.events, context.now)) {
             identical(planned, digest)
           }
       }

@@ -182,7 +182,7 @@ fn run(options: Options) -> Outcome {
   }
 
   spec events = logs.events
-  reports = report_events(take logs.events)
+  reports = report_events(take logs.events, now)
   digests = plan_digests(assignments, reports)
   prove every row in assignments {
     any digest in digests { covers(digest, row, events) }

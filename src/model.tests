@@ -3,10 +3,10 @@
 import random
 
 // Each is a number of milliseconds before the run, from the earliest to one that's in the future.
-// They lie on both sides of a whole minute, hour and day, and of two days.
+// They lie on both sides of a whole minute, hour and day, and of 2 and 30 days.
 const ages: List<Int> = [
-  176_400_000, 172_800_000, 172_799_999, 86_400_001, 86_400_000, 82_800_001, 36_330_000, 3_600_000,
-  3_599_999, 60_000, 59_999, 1, 0, -1,
+  2_592_000_001, 2_592_000_000, 176_400_000, 172_800_000, 172_799_999, 86_400_001, 86_400_000,
+  82_800_001, 36_330_000, 3_600_000, 3_599_999, 60_000, 59_999, 1, 0, -1,
 ]
 
 // These are in the order that warnings have. The last is longer than a mail's line.
@@ -295,9 +295,11 @@ fn latest(history: [Reading]) -> Reading { history[history.size - 1] }
 fn expected_section(histories: [List<Reading>], node: Int) -> Text {
   own = histories.filter(history => latest(history).node == node)
   if own.is_empty() { return "Node {node_names[node]}: no modems in the logs\n" }
-  offline = own.count(history => latest(history).bonded == 0)
+  offline = own.map(latest).filter(last => last.bonded == 0)
+  gone = offline.count(last => ages[last.time] > 30 * 86_400_000)
+  aside = if gone == 0 { "" } else { " ({gone} not seen for 30 days)" }
   listed = own.filter(history => latest(history).is_reduced()).map(expected_listing)
-  "Node {node_names[node]}: {listed.size} reduced, {offline} offline, "
+  "Node {node_names[node]}: {listed.size} reduced, {offline.size} offline{aside}, "
     + "of {counted(own.size, "modem")} in the logs\n"
     + listed.sorted().map(listing => listing.1).join("")
 }

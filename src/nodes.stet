@@ -6,12 +6,14 @@ pub data NodeReport {
   // The modems to list.
   reduced: List<Modem> = [],
   offline_count: Size = 0,
+  // Those of the offline ones whose last event is more than 30 days old.
+  unseen_count: Size = 0,
   // All of the node's modems that are in the logs, whatever their service.
   modem_count: Size = 0,
 }
 
 // Returns a report for each node that has a modem. A modem is on the node of its latest event.
-pub fn report_events(take events: List<Event>) -> Map<Node, NodeReport> {
+pub fn report_events(take events: List<Event>, now: Moment) -> Map<Node, NodeReport> {
   // Nobody is sent to a modem because of a reading that's out of date, or on another node.
   claim every node: Node {
     every modem in report_on(result, node).reduced {
@@ -35,10 +37,10 @@ pub fn report_events(take events: List<Event>) -> Map<Node, NodeReport> {
 
   // The counts cover every modem.
   claim every node: Node {
-    is_report_on(report_on(result, node), node, replay(old events).values())
+    is_report_on(report_on(result, node), node, replay(old events).values(), now)
   }
 
-  report_by_node(replay(events).values())
+  report_by_node(replay(events).values(), now)
 }
 
 spec fn has_no_repeats(modems: [Modem]) -> Bool {
@@ -47,20 +49,23 @@ spec fn has_no_repeats(modems: [Modem]) -> Bool {
   }
 }
 
-fn report_by_node(modems: [Modem]) -> Map<Node, NodeReport> {
-  claim every node: Node { is_report_on(report_on(result, node), node, modems) }
+fn report_by_node(modems: [Modem], now: Moment) -> Map<Node, NodeReport> {
+  claim every node: Node { is_report_on(report_on(result, node), node, modems, now) }
 
   var reports = Map<Node, NodeReport>()
   for index, modem in modems {
     invariant every node: Node {
-      is_report_on(report_on(reports, node), node, modems[..index])
+      is_report_on(report_on(reports, node), node, modems[..index], now)
     }
 
     edit report = reports.get_or_insert(modem.last.node, NodeReport {})
     report.modem_count += 1
     match service_after(modem.last) {
       :reduced => report.reduced.push(modem)
-      :offline => report.offline_count += 1
+      :offline => {
+        report.offline_count += 1
+        if now - modem.last.at > 30 * 24h { report.unseen_count += 1 }
+      }
       :full => {}
     }
   }
@@ -73,7 +78,7 @@ pub fn report_on(reports: Map<Node, NodeReport>, node: Node) -> NodeReport {
 }
 
 // These are SPEC.md's rules in its own terms, so they don't call `service_after`.
-spec fn is_report_on(report: NodeReport, node: Str, modems: [Modem]) -> Bool {
+spec fn is_report_on(report: NodeReport, node: Str, modems: [Modem], now: Moment) -> Bool {
   identical(
     report.reduced,
     modems.filter(
@@ -82,5 +87,8 @@ spec fn is_report_on(report: NodeReport, node: Str, modems: [Modem]) -> Bool {
   )
     and report.offline_count
       == modems.count(modem => modem.last.node == node and modem.last.bonded == 0)
+    and report.unseen_count == modems.count(
+      modem => modem.last.node == node and modem.last.bonded == 0 and now - modem.last.at > 720h
+    )
     and report.modem_count == modems.count(modem => modem.last.node == node)
 }

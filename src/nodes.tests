@@ -1,6 +1,8 @@
-import ./samples { events_of }
+import ./samples { at, events_of }
 
-fn reports_of(lines: [Str]) -> Map<Node, NodeReport> { report_events(events_of(lines)) }
+fn reports_of(lines: [Str], later: Duration = 0s) -> Map<Node, NodeReport> {
+  report_events(events_of(lines), at("23:00") + later)
+}
 
 fn listed(report: NodeReport) -> List<Int> { report.reduced.map(modem => Int(modem.last.mac)) }
 
@@ -24,4 +26,15 @@ test "an offline modem is counted and not listed, and a full one is neither" {
 test "a modem that moved counts only for its new node" {
   reports = reports_of(["08:00 N1 a 7/8 lost 1", "09:00 N2 a 7/8 status"])
   expect reports.keys() == ["N2"] and listed(reports["N2"]) == [0xa]
+}
+
+test "only an offline modem counts as unseen, once its last event is more than 30 days old" {
+  lines: [Str] = [
+    "01:00 N1 a 0/8 status",
+    "23:00 N1 a 0/8 status",
+    "23:00 N1 b 7/8 status",
+    "23:00 N1 c 8/8 status",
+  ]
+  expect reports_of(lines, later: 30 * 24h)["N1"].unseen_count == 0
+  expect reports_of(lines, later: 30 * 24h + 1us)["N1"].unseen_count == 1
 }

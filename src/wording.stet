@@ -93,11 +93,19 @@ fn describe_node(section: Section, now: Moment) -> Text {
 fn node_heading(section: Section) -> Text {
   claim result.starts_with("Node {section.node}: ") and result.ends_with("\n")
   spec stated = "{section.report.reduced.size} reduced, {section.report.offline_count} offline"
-  claim if section.report.modem_count > 0 { result.starts_with("Node {section.node}: {stated}, ") }
+  spec unseen = section.report.unseen_count
+  claim if section.report.modem_count > 0 and unseen == 0 {
+    result.starts_with("Node {section.node}: {stated}, ")
+  }
+
+  claim if section.report.modem_count > 0 and unseen > 0 {
+    result.starts_with("Node {section.node}: {stated} ({unseen} not seen for 30 days), ")
+  }
 
   report = section.report
   if report.modem_count == 0 { return "Node {section.node}: no modems in the logs\n" }
-  counts = "{report.reduced.size} reduced, {report.offline_count} offline"
+  var counts = "{report.reduced.size} reduced, {report.offline_count} offline"
+  if report.unseen_count > 0 { counts.add(" ({report.unseen_count} not seen for 30 days)") }
   "Node {section.node}: {counts}, of {modems(report.modem_count)} in the logs\n"
 }
 
