@@ -83,7 +83,9 @@ spec fn covers(digest: Digest, row: Assignment, events: [Event]) -> Bool {
 
 // True if this event leaves its modem on the row's node, with reduced bonding.
 spec fn is_due(event: Event, row: Assignment, events: [Event]) -> Bool {
-  event.node == row.node and is_last_known(event, events) and 0 < event.bonded < event.provisioned
+  event.node == row.node
+    and is_last_known(event, events, Map())
+    and 0 < event.bonded < event.provisioned
 }
 
 proof fn carried_digest_serves(

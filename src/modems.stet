@@ -20,43 +20,75 @@ pub data Modem {
   lost: Set<Channel>,
 }
 
-// Returns every modem that the events name. The events may come in any order. Of two for the same
-// modem at the same time, the later in the list counts as the later event.
-pub fn replay(take events: List<Event>) -> Map<Mac, Modem> {
+// Modems by their MAC addresses.
+pub type Modems = Map<Mac, Modem>
+
+pub spec fn is_keyed_by_mac(modems: Modems) -> Bool {
+  every mac, modem in modems { modem.last.mac == mac }
+}
+
+// Returns every modem that the events name or that's remembered from earlier runs. The events may
+// come in any order. Of two for the same modem at the same time, the later in the list counts as
+// the later event, and a remembered one counts as the earliest in the list.
+pub fn replay(take events: List<Event>, take remembered: Modems = Map()) -> Modems {
+  proved require is_keyed_by_mac(remembered)
+  claim is_keyed_by_mac(result)
+
   // No modem is left out, and none has an event that's later than the one that decides its state.
   claim every event in old events {
     result.get(event.mac) is some(modem) and event.at <= modem.last.at
   }
 
-  // A modem's state comes from one of its own events.
-  claim every mac, modem in result { modem.last.mac == mac and (old events).has(modem.last) }
+  claim every mac, known in old remembered {
+    result.get(mac) is some(modem) and known.last.at <= modem.last.at
+  }
 
-  // That's its last known event, even in a tie.
-  claim every _, modem in result { is_last_known(modem.last, old events) }
-  claim every event in old events {
-    if is_last_known(event, old events) {
+  // A modem's state comes from its own last known event, even in a tie.
+  claim every _, modem in result { is_last_known(modem.last, old events, old remembered) }
+  claim every event: Event {
+    if is_last_known(event, old events, old remembered) {
       result.get(event.mac) is some(modem) and modem.last == event
     }
   }
 
-  // A duration covers each reduced reading that no full one has followed, so nothing else cuts it
-  // short.
-  claim every event in old events {
-    if is_reduced(event) and is_never_full_from(event.at, event.mac, old events) {
-      result.get(event.mac) is some(modem) and modem.since <= event.at
+  // Nothing changes in a remembered modem if its events, if any, are all older.
+  claim every mac, known in old remembered {
+    if has_no_news(known.last, old events) {
+      result.get(mac) is some(modem) and identical(modem, known)
     }
   }
 
-  // It begins at a reduced reading, and covers no time at which the logs show full bonding.
+  // A duration covers each reduced reading that no full one has followed, so nothing else cuts it
+  // short. One that's remembered goes on until there's a full reading.
+  claim every event in old events {
+    if is_reduced(event)
+        and is_never_full_from(event.at, event.mac, old events)
+        and not is_outdated(event, old remembered) {
+      result.get(event.mac) is some(modem)
+        and (modem.since <= event.at or goes_on_from(old remembered, modem, old events))
+    }
+  }
+
+  claim every mac, known in old remembered {
+    if known.has_been_reduced and is_never_full_from(known.last.at, mac, old events) {
+      result.get(mac) is some(modem) and has_same_start(modem, known)
+    }
+  }
+
+  // It's remembered or begins at a reduced reading, and covers no time at which the logs show full
+  // bonding.
   claim every _, modem in result {
-    if is_reduced(modem.last) { begins_at_a_reduced_reading(modem, old events) }
+    if is_reduced(modem.last) {
+      begins_at_a_reduced_reading(modem, old events)
+        or goes_on_from(old remembered, modem, old events)
+    }
   }
 
   events.sort_by_int(event => event.at.micros())
 
   // The sort keeps every event, and is stable. These steps make the proof much quicker.
   prove every event in events {
-    if is_last_known(event, events) { is_last_known(event, old events) }
+    if is_latest(event, events) { is_latest(event, old events) }
   }
 
   prove every event in old events {
@@ -66,27 +98,42 @@ pub fn replay(take events: List<Event>) -> Map<Mac, Modem> {
       }
   }
 
-  var modems = Map<Mac, Modem>()
+  var modems = remembered
   for index, event in events {
     invariant every mac, modem in modems {
-      modem.last.mac == mac and is_last_known(modem.last, events[..index])
+      modem.last.mac == mac and is_last_known(modem.last, events[..index], old remembered)
     }
 
     invariant every done in events[..index] { modems.has(done.mac) }
+    invariant every mac, known in old remembered {
+      modems.get(mac) is some(modem)
+        and known.last.at <= modem.last.at
+        and (if has_no_news(known.last, events[..index]) { identical(modem, known) })
+        and if known.has_been_reduced and is_never_full_from(known.last.at, mac, events[..index]) {
+          has_same_start(modem, known)
+        }
+    }
+
     invariant every done in events[..index] {
-      if is_reduced(done) and is_never_full_from(done.at, done.mac, events[..index]) {
-        modems.get(done.mac) is some(modem) and modem.has_been_reduced and modem.since <= done.at
+      if is_reduced(done)
+          and is_never_full_from(done.at, done.mac, events[..index])
+          and not is_outdated(done, old remembered) {
+        modems.get(done.mac) is some(modem)
+          and modem.has_been_reduced
+          and (modem.since <= done.at or goes_on_from(old remembered, modem, events[..index]))
       }
     }
 
     invariant every _, modem in modems {
       if is_reduced(modem.last) or modem.has_been_reduced {
-        modem.has_been_reduced and begins_at_a_reduced_reading(modem, events[..index])
+        (modem.has_been_reduced and begins_at_a_reduced_reading(modem, events[..index]))
+          or goes_on_from(old remembered, modem, events[..index])
       }
     }
 
     if edit modems.get(event.mac) is some(modem) {
-      modem.apply(event)
+      // The events are in order, so only a remembered one can be later.
+      if event.at >= modem.last.at { modem.apply(event) }
     } else {
       modems[event.mac] = first_seen(event)
     }
@@ -95,8 +142,16 @@ pub fn replay(take events: List<Event>) -> Map<Mac, Modem> {
   modems
 }
 
+// True if this is its modem's latest event, whether it's in the list or remembered.
+pub spec fn is_last_known(event: Event, events: [Event], remembered: Modems) -> Bool {
+  (is_latest(event, events) and not is_outdated(event, remembered))
+    or (remembered.get(event.mac) is some(known)
+      and known.last == event
+      and has_no_news(event, events))
+}
+
 // True if no other event for this modem has a later time, or the same time and a later place.
-pub spec fn is_last_known(event: Event, events: [Event]) -> Bool {
+spec fn is_latest(event: Event, events: [Event]) -> Bool {
   any place in 0..events.size {
     events[place] == event and every other in 0..events.size {
       events[other].mac != event.mac
@@ -104,6 +159,27 @@ pub spec fn is_last_known(event: Event, events: [Event]) -> Bool {
         or (events[other].at == event.at and other <= place)
     }
   }
+}
+
+spec fn is_outdated(event: Event, remembered: Modems) -> Bool {
+  remembered.get(event.mac) is some(known) and event.at < known.last.at
+}
+
+spec fn has_no_news(last: Event, events: [Event]) -> Bool {
+  every event in events { event.mac != last.mac or event.at < last.at }
+}
+
+spec fn has_same_start(modem: Modem, known: Modem) -> Bool {
+  modem.has_been_reduced == known.has_been_reduced
+    and modem.since == known.since
+    and modem.is_start_logged == known.is_start_logged
+}
+
+// True if the modem's duration is the remembered one, and it hasn't had full bonding since.
+spec fn goes_on_from(remembered: Modems, modem: Modem, events: [Event]) -> Bool {
+  remembered.get(modem.last.mac) is some(known)
+    and has_same_start(modem, known)
+    and is_never_full_from(known.last.at, modem.last.mac, events)
 }
 
 spec fn is_reduced(event: Event) -> Bool { 0 < event.bonded < event.provisioned }

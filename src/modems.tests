@@ -46,6 +46,26 @@ test "of two events at the same time, the later line decides" {
   expect only_modem(["08:00 N1 a 8/8 restored 1", "08:00 N1 a 7/8 lost 1"]).last.bonded == 7
 }
 
+fn after_two_nights(first: [Str], second: [Str]) -> Modem {
+  replay(events_of(second), replay(events_of(first)))[0xa]
+}
+
+test "a remembered modem keeps its time and its channels" {
+  first: [Str] = ["08:00 N1 a 7/8 lost 5"]
+  expect after_two_nights(first, ["09:00 N1 b 8/8 status"]) == only_modem(first)
+
+  modem = after_two_nights(first, ["09:00 N1 a 0/8 status", "10:00 N1 a 6/8 lost 2"])
+  expect modem.lost == Set.of([2, 5])
+  expect modem.since == at("08:00") and modem.is_start_logged
+}
+
+test "an event older than the remembered one is ignored, and one as old counts as the later" {
+  first: [Str] = ["08:00 N1 a 7/8 lost 5", "10:00 N1 a 7/8 status"]
+  older = each("07:00 N1 a 6/8 lost 1,2", "09:59 N2 a 8/8 status")
+  expect after_two_nights(first, [older]) == only_modem(first)
+  expect after_two_nights(first, ["10:00 N1 a 8/8 restored 5"]).last.bonded == 8
+}
+
 test "the service at each edge of the counts" {
   counts: [Str] = ["0/0", "0/8", "1/8", "7/8", "8/8", "9/8", "1/0"]
   expect counts.map(each => service_after(events_of(["08:00 N1 a {each} status"])[0]))
@@ -133,5 +153,26 @@ test "a reboot at any time leaves a modem's duration as it was" (
     back = Event { ..modem.last, at: at("23:00"), change: :status }
     rebooted = replay(events + reboots + [back])[mac]
     expect rebooted.since == modem.since and rebooted.is_start_logged == modem.is_start_logged
+  }
+}
+
+// What a digest can show of a modem, now or after more events.
+fn essentials(modem: Modem) -> (Event, Set<Channel>, (Moment, Bool)?) {
+  start = if modem.has_been_reduced { some((modem.since, modem.is_start_logged)) } else { none }
+  (modem.last, modem.lost, start)
+}
+
+test "wherever a night ends, even in a tie, and even if it's run twice, the modem is the same" (
+  first: Channels,
+  steps: List<Step>,
+) {
+  // Several events fall in each span of six minutes, and are given the same time.
+  events = live_through(first, steps).0
+    .map(event => Event { ..event, at: Moment.from_seconds(event.at.seconds() / 360 * 360) })
+  expected = replay(events).values().map(essentials)
+  for end in 0..=events.size {
+    once = replay(copy events[end..], replay(copy events[..end]))
+    expect once.values().map(essentials) == expected
+    expect replay(copy events[end..], once).values().map(essentials) == expected
   }
 }

@@ -18,7 +18,7 @@ pub fn report_events(take events: List<Event>, now: Moment) -> Map<Node, NodeRep
   claim every node: Node {
     every modem in report_on(result, node).reduced {
       (old events).has(modem.last)
-        and is_last_known(modem.last, old events)
+        and is_last_known(modem.last, old events, Map())
         and modem.last.node == node
         and 0 < modem.last.bonded < modem.last.provisioned
         and every event in old events { event.mac != modem.last.mac or event.at <= modem.last.at }
@@ -27,7 +27,7 @@ pub fn report_events(take events: List<Event>, now: Moment) -> Map<Node, NodeRep
 
   // No modem whose last known event has reduced bonding is missed.
   claim every event in old events {
-    if is_last_known(event, old events) and 0 < event.bonded < event.provisioned {
+    if is_last_known(event, old events, Map()) and 0 < event.bonded < event.provisioned {
       any modem in report_on(result, event.node).reduced { modem.last == event }
     }
   }
