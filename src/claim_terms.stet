@@ -1,7 +1,8 @@
 // The terms that main's claims are written in.
 part of main
 
-// True if the mail was made from all of the rows and events that were read, and from nothing else.
+// True if the mail was made from all of the rows, events and remembered modems that were read, and
+// from nothing else.
 spec fn is_from_the_inputs(message: smtp.Mail) -> Bool {
   any cli.read<Options> returned options { is_made_for(options, message) }
 }
@@ -14,8 +15,16 @@ spec fn is_made_for(options: Options, message: smtp.Mail) -> Bool {
           and context.skipped_lines == logs.skipped_lines
           and context.sender.as_str() == options.sender
           and (options.now is none or options.now == context.now)
-          and any planned in plan_digests(rows, report_events(logs.events, context.now)) {
-            identical(planned, digest)
+          and any read_state(state_file, _, _) returned state {
+            identical(state_file, options.state)
+              and any report_events(events, now, remembered) returned plant {
+                identical(events, logs.events)
+                  and now == context.now
+                  and identical(remembered, state.remembered)
+                  and any planned in plan_digests(rows, plant.reports) {
+                    identical(planned, digest)
+                  }
+              }
           }
       }
     }
@@ -30,15 +39,17 @@ spec fn did_the_logs_have_events() -> Bool {
 spec fn was_everyone_served() -> Bool {
   any read_roster returned rows {
     any read_logs returned logs {
-      every row in rows { was_served(row, logs.events) }
+      any read_state returned state {
+        every row in rows { was_served(row, logs.events, state.remembered) }
+      }
     }
   }
 }
 
-spec fn was_served(row: Assignment, events: [Event]) -> Bool {
-  (any mail.send(_, message, _) returned :accepted(_) { serves(message, row, events) })
+spec fn was_served(row: Assignment, events: [Event], remembered: Modems) -> Bool {
+  (any mail.send(_, message, _) returned :accepted(_) { serves(message, row, events, remembered) })
     or any save_mailbox(_, mails, _) returned _ {
-      any message in mails { serves(message, row, events) }
+      any message in mails { serves(message, row, events, remembered) }
     }
 }
 
@@ -60,32 +71,32 @@ spec fn was_tried(technician: smtp.Address) -> Bool {
 }
 
 // True if the mail goes to the row's technician, and shows each reduced modem on the row's node.
-spec fn serves(message: smtp.Mail, row: Assignment, events: [Event]) -> Bool {
+spec fn serves(message: smtp.Mail, row: Assignment, events: [Event], remembered: Modems) -> Bool {
   opaque
   message.to.size == 1
     and identity(message.to[0].address) == identity(row.address)
-    and every event in events {
-      if is_due(event, row, events) { shows(message.text, event) }
+    and every event: Event {
+      if event.node == row.node and is_still_reduced(event, events, remembered) {
+        shows(message.text, event)
+      }
     }
 }
 
 // The same, of a digest that hasn't been put into words yet.
-spec fn covers(digest: Digest, row: Assignment, events: [Event]) -> Bool {
+spec fn covers(digest: Digest, row: Assignment, events: [Event], remembered: Modems) -> Bool {
   opaque
   identity(digest.to) == identity(row.address) and any section in digest.sections {
-    every event in events {
-      if is_due(event, row, events) {
+    every event: Event {
+      if event.node == row.node and is_still_reduced(event, events, remembered) {
         any modem in section.report.reduced { modem.last == event }
       }
     }
   }
 }
 
-// True if this event leaves its modem on the row's node, with reduced bonding.
-spec fn is_due(event: Event, row: Assignment, events: [Event]) -> Bool {
-  event.node == row.node
-    and is_last_known(event, events, Map())
-    and 0 < event.bonded < event.provisioned
+// True if this event leaves its modem with reduced bonding.
+spec fn is_still_reduced(event: Event, events: [Event], remembered: Modems) -> Bool {
+  is_last_known(event, events, remembered) and 0 < event.bonded < event.provisioned
 }
 
 proof fn carried_digest_serves(
@@ -93,16 +104,26 @@ proof fn carried_digest_serves(
   digest: Digest,
   row: Assignment,
   events: [Event],
+  remembered: Modems,
 ) {
-  about carries(message, digest), covers(digest, row, events)
-  claim if carries(message, digest) and covers(digest, row, events) { serves(message, row, events) }
+  about carries(message, digest), covers(digest, row, events, remembered)
+  claim if carries(message, digest) and covers(digest, row, events, remembered) {
+    serves(message, row, events, remembered)
+  }
 }
 
 spec fn were_missing_nodes_reported() -> Bool {
   any read_roster returned rows {
     any read_logs returned logs {
       (every event in logs.events { is_rostered_or_reported(event.node, rows) })
-        and every node in logs.skipped_nodes { is_rostered_or_reported(node, rows) }
+        and (every node in logs.skipped_nodes { is_rostered_or_reported(node, rows) })
+        and any read_state returned state {
+          every event: Event {
+            if is_still_reduced(event, logs.events, state.remembered) {
+              is_rostered_or_reported(event.node, rows)
+            }
+          }
+        }
     }
   }
 }
@@ -111,10 +132,15 @@ spec fn is_rostered_or_reported(node: Str, rows: [Assignment]) -> Bool {
   is_rostered(node, rows) or was_warned("node {node} is in the logs but not in the roster")
 }
 
-spec fn were_flawed_logs_reported() -> Bool {
-  any read_logs returned logs {
+spec fn were_flawed_files_reported() -> Bool {
+  (any read_logs returned logs {
     every file in logs.files { is_whole_or_reported(file) }
-  }
+  })
+    and any read_state returned state {
+      if state.missing_file is some(name) {
+        was_warned("the state file {name} doesn't exist, so this run is starting afresh")
+      }
+    }
 }
 
 spec fn is_whole_or_reported(file: LogFile) -> Bool {
@@ -127,13 +153,21 @@ spec fn was_warned(warning: Str) -> Bool {
   any warn(message) returned _ { message == warning }
 }
 
-// True if the roster has every node, no log was empty or cut off, and no line was skipped.
+// True if the roster has every node, no log was empty or cut off, no line was skipped, and the
+// state file wasn't missing.
 spec fn were_inputs_sound() -> Bool {
   any read_roster returned rows {
     any read_logs returned logs {
       logs.skipped_lines == 0
         and (every file in logs.files { not file.is_empty and not file.is_cut_off })
-        and every event in logs.events { is_rostered(event.node, rows) }
+        and (every event in logs.events { is_rostered(event.node, rows) })
+        and any read_state returned state {
+          state.missing_file is none and every event: Event {
+            if is_still_reduced(event, logs.events, state.remembered) {
+              is_rostered(event.node, rows)
+            }
+          }
+        }
     }
   }
 }
@@ -149,9 +183,10 @@ spec fn did_a_delivery_fail() -> Bool {
 }
 
 spec fn was_something_refused(options: Options) -> Bool {
-  is_roster_repeated returned true
+  is_repeated returned true
     or smtp.Address.parse(options.sender) is none
     or read_roster failed _
+    or read_state failed _
     or read_logs failed _
     or (any read_logs returned logs { logs.events.is_empty() })
     or open_relay failed _

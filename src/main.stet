@@ -8,13 +8,14 @@ import smtp
 import system
 import server/mail
 import ./digests { Digest, has_distinct_recipients, plan_digests }
-import ./events { Event }
-import ./inputs { InputError, LogFile, Logs, read_logs, read_roster }
+import ./events { Event, Node }
+import ./inputs { InputError, LogFile, read_logs, read_roster }
 import ./mailbox { may_replace, save_mailbox }
-import ./modems { is_last_known }
-import ./nodes { report_events }
+import ./modems { Modems, is_last_known }
+import ./nodes { nodes_with_reduced, report_events }
 import ./relay { deliver, did_the_relay_fail_everyone, open_relay }
 import ./roster { Assignment, identity, unrostered_nodes }
+import ./state_file { read_state }
 import ./wording { Context, carries, shows, to_mail }
 
 // Mails each field technician a digest of the modems on their nodes that have reduced bonding.
@@ -24,6 +25,7 @@ data Options {
   logs: LogFiles,      // the modem event logs
   roster: cli.File,    // CSV with the columns node and email
   sender: Text,        // the address that the digests come from
+  state: cli.File?,    // remember every modem in this file, from one run to the next
   dry_run: cli.File?,  // write the digests to this mailbox file, and mail nobody
   now: Moment?,        // make the digests as of this time, and not the time of the run
   no_tls: Bool,        // send without TLS, to a relay on this machine
@@ -35,6 +37,7 @@ Options is cli.Cli {
   logs as "LOG",
   roster as "--roster FILE",
   sender as "--from ADDRESS",
+  state as "--state FILE",
   dry_run as "--dry-run MBOX",
   now as "--now TIME"
 }
@@ -46,7 +49,8 @@ table Outcome             | exit_code: u8 {
   not_all_delivered       | 3
 }
 
-// Each mail that's sent or written is a digest of the roster and the logs that the command names.
+// Each mail that's sent or written is a digest of the roster, the logs and the state file that
+// the command names.
 claim before mail.send(_, message, _) { is_from_the_inputs(message) }
 
 claim before save_mailbox(_, mails, _) {
@@ -61,6 +65,12 @@ claim before save_mailbox(_, _, _) { did_the_logs_have_events() }
 claim before to_mail(_, context) {
   every read_logs(_, now) returned logs {
     now == context.now and every event in logs.events { event.at <= context.now }
+  }
+}
+
+claim before to_mail(_, context) {
+  every read_state(_, _, now) returned state {
+    now == context.now and every _, modem in state.remembered { modem.last.at <= context.now }
   }
 }
 
@@ -94,10 +104,10 @@ claim before deliver(_, _) {
   any cli.read<Options> returned options { options.dry_run is none }
 }
 
-// The engineer is told of each node that the roster lacks, and each log that's empty or cut off,
-// before any mail leaves.
+// The engineer is told of each node that the roster lacks, each log that's empty or cut off, and a
+// state file that's missing, before any mail leaves.
 claim before deliver(_, _) { were_missing_nodes_reported() }
-claim before deliver(_, _) { were_flawed_logs_reported() }
+claim before deliver(_, _) { were_flawed_files_reported() }
 
 // There's no other way to send or write anything.
 claim never uses network except [mail.send]
@@ -109,9 +119,9 @@ fn main() -> u8 {
   // Exit code 0 or 1 means that every technician's digest was accepted or written.
   claim if result <= 1 { cli.read<Options> failed _ or was_everyone_served() }
 
-  // Once the inputs have been read, missing nodes and flawed logs are reported, whatever follows.
+  // Once the inputs have been read, missing nodes and flawed files are reported, whatever follows.
   claim not read_logs returned _ or were_missing_nodes_reported()
-  claim not read_logs returned _ or were_flawed_logs_reported()
+  claim not read_logs returned _ or were_flawed_files_reported()
 
   // Exit code 0 means that there was nothing to report.
   claim if result == 0 { cli.read<Options> failed _ or were_inputs_sound() }
@@ -145,7 +155,7 @@ fn main() -> u8 {
 fn run(options: Options) -> Outcome {
   claim if succeeds and result.exit_code <= 1 { was_everyone_served() }
   claim not read_logs returned _ or were_missing_nodes_reported()
-  claim not read_logs returned _ or were_flawed_logs_reported()
+  claim not read_logs returned _ or were_flawed_files_reported()
   claim if succeeds and result is :delivered { were_inputs_sound() }
   claim if succeeds and result is :not_all_delivered { did_a_delivery_fail() }
   claim not open_relay returned _ or was_everyone_tried() or did_the_relay_fail_everyone()
@@ -153,20 +163,30 @@ fn run(options: Options) -> Outcome {
   claim if fails { mail.send never called and save_mailbox never called }
   claim if fails { was_something_refused(options) }
   claim before deliver(_, _) { were_missing_nodes_reported() }
-  claim before deliver(_, _) { were_flawed_logs_reported() }
+  claim before deliver(_, _) { were_flawed_files_reported() }
 
-  if is_roster_repeated() {
-    fail InputError { message: "--roster can be given only once" }
+  for option in ["--roster", "--state"] {
+    if is_repeated(option) {
+      fail InputError { message: "{option} can be given only once" }
+    }
   }
 
   sender = smtp.Address.parse(options.sender)
     else fail InputError { message: "--from has to be an email address" }
   assignments = read_roster(options.roster)
   now = options.now else Clock.now()
+  state = read_state(options.state, options.dry_run, now)
   logs = read_logs(options.logs, now)
   context = Context { sender, now, skipped_lines: logs.skipped_lines }
 
-  warnings = warnings_about(logs, assignments)
+  spec events = logs.events
+  spec remembered = state.remembered
+  has_events = not logs.events.is_empty()
+  var unrostered = unrostered_nodes(logs.events, logs.skipped_nodes, assignments)
+  plant = report_events(take logs.events, now, take state.remembered)
+  unrostered.add_all(unrostered_nodes([], nodes_with_reduced(plant.reports), assignments))
+
+  warnings = warnings_about(unrostered, logs.files, logs.skipped_lines, state.missing_file)
   for index, warning in warnings {
     invariant every done in 0..index { was_warned(warnings[done]) }
 
@@ -176,16 +196,14 @@ fn run(options: Options) -> Outcome {
   prove were_missing_nodes_reported()
 
   // The export failed or these are the wrong files, and the digests would say that all is well.
-  if logs.events.is_empty() {
+  if not has_events {
     if logs.skipped_lines == 0 { fail InputError { message: "the logs have no events" } }
     fail InputError { message: "no line of the logs could be read" }
   }
 
-  spec events = logs.events
-  reports = report_events(take logs.events, now)
-  digests = plan_digests(assignments, reports)
+  digests = plan_digests(assignments, plant.reports)
   prove every row in assignments {
-    any digest in digests { covers(digest, row, events) }
+    any digest in digests { covers(digest, row, events, remembered) }
   }
 
   is_delivered = if options.dry_run is some(file) {
@@ -197,57 +215,62 @@ fn run(options: Options) -> Outcome {
   }
 
   prove if is_delivered {
-    every row in assignments { was_served(row, events) }
+    every row in assignments { was_served(row, events, remembered) }
   }
 
   if not is_delivered { return :not_all_delivered }
   if warnings.is_empty() { :delivered } else { :delivered_with_warnings }
 }
 
-// `cli.read` keeps only the last. It can refuse every repeated option, but not just this one, and
+// `cli.read` keeps only the last. It can refuse every repeated option, but not just some, and
 // with a List the help would say that it can be repeated.
-fn is_roster_repeated() -> Bool {
+fn is_repeated(option: Str) -> Bool {
   arguments = Env.args()
   options = arguments[..arguments.find_where(word => word == "--") else arguments.size]
-  options.count(word => word == "--roster" or word.starts_with("--roster=")) > 1
+  options.count(word => word == option or word.starts_with("{option}=")) > 1
 }
 
-fn warnings_about(logs: Logs, assignments: [Assignment]) -> List<Text> {
-  claim every event in logs.events {
-    is_rostered(event.node, assignments)
-      or result.has("node {event.node} is in the logs but not in the roster")
+fn warnings_about(
+  unrostered: Set<Node>,
+  files: [LogFile],
+  skipped_lines: Size,
+  missing_state: Text?,
+) -> List<Text> {
+  claim every node in unrostered {
+    result.has("node {node} is in the logs but not in the roster")
   }
 
-  claim every node in logs.skipped_nodes {
-    is_rostered(node, assignments) or result.has("node {node} is in the logs but not in the roster")
-  }
-
-  claim every file in logs.files {
+  claim every file in files {
     if file.is_empty {
       result.has("{file.name} is empty, or has only blank lines and comments")
     }
   }
 
-  claim every file in logs.files {
+  claim every file in files {
     if file.is_cut_off {
       result.has("{file.name} may be cut off, since its last line doesn't end in LF")
     }
   }
 
-  claim if logs.skipped_lines > 0 { not result.is_empty() }
+  claim if skipped_lines > 0 { not result.is_empty() }
+  claim if missing_state is some(name) {
+    result.has("the state file {name} doesn't exist, so this run is starting afresh")
+  }
 
-  var warnings = unrostered_nodes(logs.events, logs.skipped_nodes, assignments)
-    .keys()
-    .sorted()
-    .map(node => "node {node} is in the logs but not in the roster")
-  warnings += logs.files
+  var warnings =
+    unrostered.keys().sorted().map(node => "node {node} is in the logs but not in the roster")
+  warnings += files
     .filter(file => file.is_empty)
     .map(file => "{file.name} is empty, or has only blank lines and comments")
-  warnings += logs.files
+  warnings += files
     .filter(file => file.is_cut_off)
     .map(file => "{file.name} may be cut off, since its last line doesn't end in LF")
-  if logs.skipped_lines > 0 {
-    warnings.push("skipped {logs.skipped_lines.with_noun("damaged line", "damaged lines")}")
+  if skipped_lines > 0 {
+    warnings.push("skipped {skipped_lines.with_noun("damaged line", "damaged lines")}")
+  }
+
+  if missing_state is some(name) {
+    warnings.push("the state file {name} doesn't exist, so this run is starting afresh")
   }
 
   warnings

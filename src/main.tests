@@ -3,11 +3,13 @@ import tasks
 import extra/mbox
 import extra/mime
 import server/scenarios {
-  Checkpoint, CommandResult, checkpoint, mail_relay_address, set_certificate_problem, set_peer,
-  start_command, wait, read_file, read_file_bytes, run_command, write_file,
+  Checkpoint, CommandResult, checkpoint, mail_relay_address, main_host, set_certificate_problem,
+  set_peer, start_command, wait, read_file, read_file_bytes, run_command, write_file,
 }
 import ./model { Day, Letter, busy_day }
-import ./samples { log_line }
+import ./modems { replay }
+import ./samples { events_of, log_line }
+import ./state_format { encode_state }
 
 const roster_text = "node,email\nN1,ann@x.example\nN2,bo@x.example\nN3,Ann@x.example\n"
 const usual = "--roster roster.csv --from noc@x.example --now 2027-01-06T23:00:00Z"
@@ -611,5 +613,119 @@ test "two dry runs at once don't mix their mails" with scenarios {
     results = simulate(only: [], () => tasks.map_index(2, _ => dry_run("day.log")))
     expect results.all(result => result.exit_code == 0)
     expect saved_mails() == [("ann@x.example", anns_digest), ("bo@x.example", bos_digest)]
+  })
+}
+
+fn state_after(lines: [Str]) -> List<u8> { encode_state(replay(events_of(lines)).values()) }
+
+const afresh_warning =
+  "partial-digest: the state file plant.state doesn't exist, so this run is starting afresh\n"
+
+test "a dry run lists and counts remembered modems, and leaves their file alone" with scenarios {
+  with_tool(() => {
+    state =
+      state_after(["08:00 N1 a 7/8 lost 1", "09:00 N1 a 5/8 lost 2,3", "10:00 N1 b 0/8 status"])
+    write_file("plant.state", state)
+    write_file("more.log", log_of(["12:00 N2 c 4/4 status", "08:30 N1 a 8/8 status"]))
+    expect dry_run("--state plant.state more.log")
+      == CommandResult { stdout: "wrote 2 digests to out.mbox\n" }
+    expect saved_mails() == [("ann@x.example", anns_digest), ("bo@x.example", bos_digest)]
+    expect read_file_bytes("plant.state") == state
+  })
+}
+
+test "a state file that doesn't exist is reported, and a dry run doesn't make it" with scenarios {
+  with_tool(() => {
+    expect dry_run("--state plant.state day.log") == CommandResult {
+      exit_code: 1,
+      stdout: "wrote 2 digests to out.mbox\n",
+      stderr: afresh_warning,
+    }
+
+    expect saved_mails() == [("ann@x.example", anns_digest), ("bo@x.example", bos_digest)]
+    expect read_file_bytes("plant.state") is none
+  })
+}
+
+test "a state file that can't be used stops the run, and is left as it was" with scenarios {
+  state = state_after(["23:00 N1 a 7/8 lost 1"])
+  cases: List<(List<u8>, Text)> = [
+    ([], "is empty"),
+    (copy roster_text.bytes, "wasn't saved by this program"),
+    (copy state[..state.size - 1], "is damaged or cut short"),
+    (state_after(["23:01 N9 a 8/8 status"]), "holds an event that's dated after the digest's time"),
+  ]
+  with_tool(() => {
+    since = checkpoint()
+    mode = each("", "--dry-run out.mbox")
+    for (contents, problem) in cases {
+      write_file("plant.state", contents)
+      expect run_command("{usual} {mode} --state plant.state day.log")
+        == refusal("the state file plant.state {problem}")
+      expect read_file_bytes("plant.state") == contents
+    }
+
+    write_file("plant.state", state)
+    expect run_command("{usual} {mode} --state plant.state --state=plant.state day.log")
+      == refusal("--state can be given only once")
+    main_host().edit_disk(disk => { disk.denied = ["plant.state"] })
+    unreadable = run_command("{usual} {mode} --state plant.state day.log")
+    expect unreadable.exit_code == 2
+    expect unreadable.stderr.starts_with("partial-digest: the state file plant.state can't be used")
+    expect read_file("out.mbox") is none and since.outgoing_calls("").is_empty()
+  })
+}
+
+test "the state file can't be the mailbox, even if neither exists yet" with scenarios {
+  with_tool(() => {
+    if each(true, false) {
+      write_file("out.mbox", state_after(["08:00 N1 a 7/8 lost 1"]))
+    }
+
+    before = read_file_bytes("out.mbox")
+    name = each("out.mbox", "./out.mbox")
+    expect dry_run("--state {name} day.log") == refusal("the state file {name} is also the mailbox")
+    expect read_file_bytes("out.mbox") == before
+  })
+}
+
+test "the logs need a usable event whatever is remembered, and an ignored one will do"
+    with scenarios {
+  with_tool(() => {
+    write_file("plant.state", state_after(["08:00 N1 a 7/8 lost 1"]))
+    write_file("more.log", "")
+    expect dry_run("--state plant.state more.log") == CommandResult {
+      exit_code: 2,
+      stderr: empty_log_warning("more.log") + "partial-digest: the logs have no events\n",
+    }
+
+    write_file("more.log", log_of(["07:00 N1 a 8/8 status"]))
+    expect dry_run("--state plant.state more.log").exit_code == 0
+  })
+}
+
+test "a node that isn't in the roster is reported while a remembered modem on it is reduced"
+    with scenarios {
+  with_tool(() => {
+    write_file("plant.state", state_after([
+      "08:00 N5 5 7/8 lost 1",
+      "08:00 N6 6 7/8 lost 1",
+      "08:00 N7 7 7/8 lost 1",
+      "08:00 N8 8 0/8 status",
+      "08:00 N9 9 8/8 status",
+    ]))
+
+    // One modem is still reduced, one has moved to a rostered node, and one line is ignored.
+    write_file("more.log", log_of([
+      "09:00 N6 6 7/8 status",
+      "09:00 N1 7 7/8 status",
+      "07:00 N4 9 8/8 status",
+    ]))
+    result = dry_run("--state plant.state more.log")
+    expect result.exit_code == 1
+    expect result.stderr
+      == ["N4", "N5", "N6"]
+        .map(node => "partial-digest: node {node} is in the logs but not in the roster\n")
+        .join("")
   })
 }

@@ -1,6 +1,6 @@
 // Sorts the modems into their nodes, and decides which of them are listed.
 import ./events { Event, Node }
-import ./modems { Modem, is_last_known, replay, service_after }
+import ./modems { Modem, Modems, is_keyed_by_mac, is_last_known, replay, service_after }
 
 pub data NodeReport {
   // The modems to list.
@@ -8,17 +8,25 @@ pub data NodeReport {
   offline_count: Size = 0,
   // Those of the offline ones whose last event is more than 30 days old.
   unseen_count: Size = 0,
-  // All of the node's modems that are in the logs, whatever their service.
+  // All of the node's modems that are in the logs or remembered, whatever their service.
   modem_count: Size = 0,
 }
 
-// Returns a report for each node that has a modem. A modem is on the node of its latest event.
-pub fn report_events(take events: List<Event>, now: Moment) -> Map<Node, NodeReport> {
+// Every modem that's known, and a report for each node that has one.
+pub data Plant { modems: List<Modem>, reports: Map<Node, NodeReport> }
+
+// A modem is on the node of its latest event.
+pub fn report_events(
+  take events: List<Event>,
+  now: Moment,
+  take remembered: Modems = Map(),
+) -> Plant {
+  proved require is_keyed_by_mac(remembered)
+
   // Nobody is sent to a modem because of a reading that's out of date, or on another node.
   claim every node: Node {
-    every modem in report_on(result, node).reduced {
-      (old events).has(modem.last)
-        and is_last_known(modem.last, old events, Map())
+    every modem in report_on(result.reports, node).reduced {
+      is_last_known(modem.last, old events, old remembered)
         and modem.last.node == node
         and 0 < modem.last.bonded < modem.last.provisioned
         and every event in old events { event.mac != modem.last.mac or event.at <= modem.last.at }
@@ -26,21 +34,32 @@ pub fn report_events(take events: List<Event>, now: Moment) -> Map<Node, NodeRep
   }
 
   // No modem whose last known event has reduced bonding is missed.
-  claim every event in old events {
-    if is_last_known(event, old events, Map()) and 0 < event.bonded < event.provisioned {
-      any modem in report_on(result, event.node).reduced { modem.last == event }
+  claim every event: Event {
+    if is_last_known(event, old events, old remembered) and 0 < event.bonded < event.provisioned {
+      any modem in report_on(result.reports, event.node).reduced { modem.last == event }
     }
   }
 
   // No modem is listed twice.
-  claim every node: Node { has_no_repeats(report_on(result, node).reduced) }
+  claim every node: Node { has_no_repeats(report_on(result.reports, node).reduced) }
 
   // The counts cover every modem.
+  claim identical(result.modems, replay(old events, old remembered).values())
   claim every node: Node {
-    is_report_on(report_on(result, node), node, replay(old events).values(), now)
+    is_report_on(report_on(result.reports, node), node, result.modems, now)
   }
 
-  report_by_node(replay(events).values(), now)
+  modems = replay(events, remembered).values()
+  reports = report_by_node(modems, now)
+  Plant { modems, reports }
+}
+
+pub fn nodes_with_reduced(reports: Map<Node, NodeReport>) -> List<Node> {
+  claim every node: Node {
+    result.has(node) == not report_on(reports, node).reduced.is_empty()
+  }
+
+  reports.keys().filter(node => not reports[node].reduced.is_empty())
 }
 
 spec fn has_no_repeats(modems: [Modem]) -> Bool {

@@ -1,7 +1,7 @@
 import ./samples { at, events_of }
 
 fn reports_of(lines: [Str], later: Duration = 0s) -> Map<Node, NodeReport> {
-  report_events(events_of(lines), at("23:00") + later)
+  report_events(events_of(lines), at("23:00") + later).reports
 }
 
 fn listed(report: NodeReport) -> List<Int> { report.reduced.map(modem => Int(modem.last.mac)) }

@@ -77,16 +77,16 @@ pub fn technicians_of(assignments: [Assignment]) -> Map<Text, Technician> {
   technicians
 }
 
-// Returns the nodes that any event or skipped line names and the roster doesn't.
-pub fn unrostered_nodes(events: [Event], skipped: [Node], assignments: [Assignment]) -> Set<Node> {
+// Returns the nodes that any event names, and those of the others, that the roster doesn't.
+pub fn unrostered_nodes(events: [Event], others: [Node], assignments: [Assignment]) -> Set<Node> {
   claim every node: Node {
     result.has(node)
-      == ((events.any(event => event.node == node) or skipped.has(node))
+      == ((events.any(event => event.node == node) or others.has(node))
         and not assignments.any(row => row.node == node))
   }
 
   rostered = Set.of(assignments.map(row => row.node))
-  var unrostered = Set.of(skipped.filter(node => not rostered.has(node)))
+  var unrostered = Set.of(others.filter(node => not rostered.has(node)))
   for event in events {
     if not rostered.has(event.node) { unrostered.add(event.node) }
   }

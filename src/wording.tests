@@ -6,7 +6,7 @@ import ./samples { at, events_of }
 
 fn mail_for(lines: [Str], skipped_lines: Size = 0) -> smtp.Mail {
   roster = parse_roster("node,email\nN1,ann@x.example\nN2,ann@x.example\n")
-  digests = plan_digests(roster, report_events(events_of(lines), at("23:00")))
+  digests = plan_digests(roster, report_events(events_of(lines), at("23:00")).reports)
   sender = smtp.Address.parse("noc@x.example") else panic("that's an address")
   to_mail(digests[0], Context { sender, now: at("23:00"), skipped_lines })
 }

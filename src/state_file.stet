@@ -1,0 +1,74 @@
+// Reads the file that carries what's known of every modem from one run to the next.
+import cli
+import file_changes { Snapshot }
+import io
+import ./inputs { InputError }
+import ./modems { Modems, is_keyed_by_mac }
+import ./state_format { StateProblem, decode_state }
+
+pub data State {
+  remembered: Modems,
+  // What the file held when it was read.
+  snapshot: Snapshot,
+  // The file's name, if it doesn't exist.
+  missing_file: Text? = none,
+}
+
+// Returns what a run that makes its digests at `now` starts from. With no file, that's nothing.
+pub fn read_state(state_file: cli.File?, mailbox: cli.File?, now: Moment) -> State {
+  claim if succeeds { is_keyed_by_mac(result.remembered) }
+  claim if succeeds {
+    every _, modem in result.remembered { modem.last.at <= now }
+  }
+
+  // The modems are all that the whole of this file holds, and only a missing file is passed over.
+  claim if succeeds and state_file is some(file) {
+    any file_changes.snapshot(path, _) returned seen {
+      identical(path, file.path())
+        and result.snapshot.bytes == seen.bytes
+        and if seen.bytes is some(saved) {
+          any decode_state(decoded) returned modems {
+            decoded == saved and identical(modems, result.remembered)
+          }
+        } else {
+          result.remembered.is_empty() and result.missing_file == file.text()
+        }
+    }
+  }
+
+  claim if state_file is none {
+    succeeds and result.remembered.is_empty() and result.missing_file is none
+  }
+
+  file = state_file else return State { remembered: Map(), snapshot: Snapshot { bytes: none } }
+  {
+    if mailbox is some(other) and is_one_file(file.path(), other.path()) {
+      fail refusal(file, "is also the mailbox")
+    }
+
+    snapshot = file_changes.snapshot(file.path())
+    saved = snapshot.bytes
+      else return State { remembered: Map(), snapshot, missing_file: file.text() }
+
+    remembered = decode_state(saved) catch StateProblem(problem) {
+      fail refusal(file, problem.message)
+    }
+
+    if remembered.any((_, modem) => modem.last.at > now) {
+      fail refusal(file, "holds an event that's dated after the digest's time")
+    }
+
+    State { remembered, snapshot }
+  } catch io.Error(e) {
+    fail refusal(file, "can't be used: {e.unquoted()}")
+  }
+}
+
+// `is_same_file` sees hard links, but only `is_within` can compare files that don't exist yet.
+fn is_one_file(first: Path, second: Path) -> Bool {
+  io.is_same_file(first, second) or (io.is_within(first, second) and io.is_within(second, first))
+}
+
+fn refusal(file: cli.File, reason: Str) -> InputError {
+  InputError { message: "the state file {file.text()} {reason}" }
+}
