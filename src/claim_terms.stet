@@ -31,6 +31,23 @@ spec fn is_made_for(options: Options, message: smtp.Mail) -> Bool {
   }
 }
 
+// True if these are the modems that the state file had in this snapshot, after all of the events.
+spec fn is_up_to_date(snapshot: Snapshot, modems: [Modem]) -> Bool {
+  any read_state returned state {
+    state.snapshot.bytes == snapshot.bytes and any read_logs returned logs {
+      any report_events(events, _, remembered) returned plant {
+        identical(events, logs.events)
+          and identical(remembered, state.remembered)
+          and identical(modems, plant.modems)
+      }
+    }
+  }
+}
+
+spec fn was_state_left_alone() -> Bool {
+  save_state never returned _ and not save_state failed UnconfirmedSave(_)
+}
+
 spec fn did_the_logs_have_events() -> Bool {
   read_logs returned _ and every read_logs returned logs { not logs.events.is_empty() }
 }
@@ -178,6 +195,7 @@ spec fn is_rostered(node: Str, rows: [Assignment]) -> Bool {
 
 spec fn did_a_delivery_fail() -> Bool {
   may_replace failed _
+    or save_state failed UnconfirmedSave(_)
     or save_mailbox failed _
     or any deliver returned delivery { delivery is not :sent }
 }
@@ -190,5 +208,6 @@ spec fn was_something_refused(options: Options) -> Bool {
     or read_logs failed _
     or (any read_logs returned logs { logs.events.is_empty() })
     or open_relay failed _
+    or save_state failed InputError(_)
     or may_replace returned false
 }

@@ -3,6 +3,7 @@
 part claim_terms
 
 import cli
+import file_changes { Snapshot }
 import io
 import smtp
 import system
@@ -11,11 +12,11 @@ import ./digests { Digest, has_distinct_recipients, plan_digests }
 import ./events { Event, Node }
 import ./inputs { InputError, LogFile, read_logs, read_roster }
 import ./mailbox { may_replace, save_mailbox }
-import ./modems { Modems, is_last_known }
-import ./nodes { nodes_with_reduced, report_events }
+import ./modems { Modem, Modems, is_last_known }
+import ./nodes { Plant, nodes_with_reduced, report_events }
 import ./relay { deliver, did_the_relay_fail_everyone, open_relay }
 import ./roster { Assignment, identity, unrostered_nodes }
-import ./state_file { read_state }
+import ./state_file { UnconfirmedSave, read_state, save_state }
 import ./wording { Context, carries, shows, to_mail }
 
 // Mails each field technician a digest of the modems on their nodes that have reduced bonding.
@@ -109,10 +110,27 @@ claim before deliver(_, _) {
 claim before deliver(_, _) { were_missing_nodes_reported() }
 claim before deliver(_, _) { were_flawed_files_reported() }
 
+// The state that's saved is what was remembered, brought up to date with all the events. Only a
+// sending run saves it, where it was asked to, and once its inputs and settings are accepted.
+claim before save_state(file, snapshot, modems) {
+  did_the_logs_have_events() and any cli.read<Options> returned options {
+    options.state is some(named)
+      and identical(file, named)
+      and options.dry_run is none
+      and open_relay returned _
+      and is_up_to_date(snapshot, modems)
+  }
+}
+
+// No mail leaves until that's done.
+claim before deliver(_, _) {
+  any cli.read<Options> returned options { options.state is none or save_state returned _ }
+}
+
 // There's no other way to send or write anything.
 claim never uses network except [mail.send]
 claim never uses mail.send except [deliver]
-claim never uses files except [files.read, save_mailbox]
+claim never uses files except [files.read, save_mailbox, save_state]
 claim never uses programs
 
 fn main() -> u8 {
@@ -129,6 +147,9 @@ fn main() -> u8 {
   // Exit code 2 means that nothing was sent or written.
   claim if result == 2 { mail.send never called and save_mailbox never called }
 
+  // Nor was the state file replaced.
+  claim if result == 2 { was_state_left_alone() }
+
   // It takes an option, a setting or an input that was refused, so main can't just give up.
   claim if result == 2 {
     cli.read<Options> failed _
@@ -141,7 +162,10 @@ fn main() -> u8 {
   claim if result == 3 { cli.read<Options> failed _ or did_a_delivery_fail() }
 
   // Trouble with one technician's mail never costs another theirs.
-  claim not open_relay returned _ or was_everyone_tried() or did_the_relay_fail_everyone()
+  claim not open_relay returned _
+    or save_state failed _
+    or was_everyone_tried()
+    or did_the_relay_fail_everyone()
 
   options = cli.read<Options>("partial-digest") catch e { return cli.report(e) }
   outcome = run(options) catch InputError(e) {
@@ -158,9 +182,13 @@ fn run(options: Options) -> Outcome {
   claim not read_logs returned _ or were_flawed_files_reported()
   claim if succeeds and result is :delivered { were_inputs_sound() }
   claim if succeeds and result is :not_all_delivered { did_a_delivery_fail() }
-  claim not open_relay returned _ or was_everyone_tried() or did_the_relay_fail_everyone()
+  claim not open_relay returned _
+    or save_state failed _
+    or was_everyone_tried()
+    or did_the_relay_fail_everyone()
   claim if succeeds { result is not :not_started }
   claim if fails { mail.send never called and save_mailbox never called }
+  claim if fails { was_state_left_alone() }
   claim if fails { was_something_refused(options) }
   claim before deliver(_, _) { were_missing_nodes_reported() }
   claim before deliver(_, _) { were_flawed_files_reported() }
@@ -211,7 +239,9 @@ fn run(options: Options) -> Outcome {
     prove every message in mails { is_made_for(options, message) }
     write_dry_run(file, mails)
   } else {
-    send_all(digests, context, options.no_tls)
+    relay = open_relay(options.no_tls)
+    if not remember(options.state, state.snapshot, plant) { return :not_all_delivered }
+    send_all(relay, digests, context)
   }
 
   prove if is_delivered {
@@ -276,6 +306,24 @@ fn warnings_about(
   warnings
 }
 
+// Saves the state, if there's a file for it. Returns whether the digests may be delivered.
+fn remember(state_file: cli.File?, snapshot: Snapshot, take plant: Plant) -> Bool {
+  file = state_file else return true
+  reports = plant.reports.values()
+  reduced = reports.sum(report => report.reduced.size)
+  offline = reports.sum(report => report.offline_count)
+  modems = plant.modems.size.with_noun("modem", "modems")
+
+  // Exit code 2 promises that the file is untouched, so this can't be a refusal.
+  save_state(file, snapshot, take plant.modems) catch UnconfirmedSave(e) {
+    warn("nothing was delivered, because {e.message}")
+    return false
+  }
+
+  Console.print("saved {modems} ({reduced} reduced, {offline} offline) to {file.text()}")
+  true
+}
+
 // Returns whether the mailbox was written.
 fn write_dry_run(file: cli.File, mails: [smtp.Mail]) -> Bool {
   claim if succeeds and result {
@@ -302,25 +350,18 @@ fn write_dry_run(file: cli.File, mails: [smtp.Mail]) -> Bool {
 
 // Returns whether the relay accepted every mail. Each result is printed as it comes, so that the
 // engineer knows who has been mailed even if the run is interrupted.
-fn send_all(digests: [Digest], context: Context, no_tls: Bool) -> Bool {
+fn send_all(relay: mail.Relay, digests: [Digest], context: Context) -> Bool {
   proved require has_distinct_recipients(digests)
-  claim if succeeds and result {
+  claim if result {
     every digest in digests { was_accepted(digest) }
   }
 
-  claim if succeeds and not result {
+  claim if not result {
     any deliver returned delivery { delivery is not :sent }
   }
 
-  claim if succeeds {
-    did_the_relay_fail_everyone() or every digest in digests { was_tried(digest.to) }
-  }
+  claim did_the_relay_fail_everyone() or every digest in digests { was_tried(digest.to) }
 
-  claim if fails {
-    open_relay failed _ and open_relay never returned _ and mail.send never called
-  }
-
-  relay = open_relay(no_tls)
   var sent = 0
   for index, digest in digests {
     invariant every deliver(_, earlier) returned _ {

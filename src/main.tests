@@ -729,3 +729,74 @@ test "a node that isn't in the roster is reported while a remembered modem on it
         .join("")
   })
 }
+
+fn send_with_state(logs: Str) -> CommandResult { run_command("{usual} --state plant.state {logs}") }
+
+test "a sending run saves the state before its first mail, and the next run goes on from it"
+    with scenarios {
+  with_tool(() => {
+    write_file("early.log", log_of(["08:00 N2 c 4/4 status"]))
+    sent = "sent to ann@x.example\nsent to bo@x.example\n"
+    expect send_with_state("early.log") == CommandResult {
+      exit_code: 1,
+      stdout: "saved 1 modem (0 reduced, 0 offline) to plant.state\n{sent}",
+      stderr: afresh_warning,
+    }
+
+    for log in ["day.log", "early.log"] {
+      since = checkpoint()
+      expect send_with_state(log)
+        == CommandResult { stdout: "saved 3 modems (1 reduced, 1 offline) to plant.state\n{sent}" }
+      expect bodies_for(since, "ann@x.example") == [anns_digest]
+      expect bodies_for(since, "bo@x.example") == [bos_digest]
+    }
+  })
+}
+
+test "a failed delivery doesn't lose the day, and nor does a roster of just those it missed"
+    with scenarios {
+  with_tool(() => {
+    set_peer("relay", :down)
+    result = send_with_state("day.log")
+    expect result.exit_code == 3
+    expect result.stdout == "saved 3 modems (1 reduced, 1 offline) to plant.state\n"
+
+    write_file("roster.csv", "node,email\nN2,bo@x.example\n")
+    write_file("more.log", log_of(["13:00 N2 c 4/4 status"]))
+    expect send_with_state("more.log").stdout == result.stdout
+    write_file("roster.csv", roster_text)
+    expect dry_run("--state plant.state more.log").exit_code == 0
+    expect saved_mails() == [("ann@x.example", anns_digest), ("bo@x.example", bos_digest)]
+  })
+}
+
+test "a run that can't save its state mails nobody" with scenarios {
+  with_tool(() => {
+    since = checkpoint()
+    result = run_command("{usual} --state gone/plant.state day.log")
+    expect result.exit_code == 2 and result.stdout == ""
+    expect result.stderr.contains("the state file gone/plant.state wasn't saved: ")
+    expect since.outgoing_calls("").is_empty()
+  })
+}
+
+test "a run whose settings or inputs are refused saves nothing" with scenarios {
+  with_tool(() => {
+    if each(true, false) {
+      write_file("plant.state", state_after(["07:00 N1 a 7/8 lost 1"]))
+    }
+
+    before = read_file_bytes("plant.state")
+    write_file("empty.log", "")
+    for command in [
+      "SMTP=log {usual} day.log",
+      "SMTP_LOGIN=secret {usual} day.log",
+      "{usual} day.log gone.log",
+      "{usual} empty.log",
+    ] {
+      result = run_command("{command} --state plant.state")
+      expect result.exit_code == 2 and result.stdout == ""
+      expect read_file_bytes("plant.state") == before
+    }
+  })
+}

@@ -1,10 +1,10 @@
-// Reads the file that carries what's known of every modem from one run to the next.
+// Reads and saves the file that carries what's known of every modem from one run to the next.
 import cli
 import file_changes { Snapshot }
 import io
 import ./inputs { InputError }
-import ./modems { Modems, is_keyed_by_mac }
-import ./state_format { StateProblem, decode_state }
+import ./modems { Modem, Modems, is_keyed_by_mac }
+import ./state_format { StateProblem, decode_state, encode_state }
 
 pub data State {
   remembered: Modems,
@@ -13,6 +13,9 @@ pub data State {
   // The file's name, if it doesn't exist.
   missing_file: Text? = none,
 }
+
+// A save failed, but perhaps only after the new file had taken the old one's place.
+pub data UnconfirmedSave { message: Text }
 
 // Returns what a run that makes its digests at `now` starts from. With no file, that's nothing.
 pub fn read_state(state_file: cli.File?, mailbox: cli.File?, now: Moment) -> State {
@@ -62,6 +65,43 @@ pub fn read_state(state_file: cli.File?, mailbox: cli.File?, now: Moment) -> Sta
   } catch io.Error(e) {
     fail refusal(file, "can't be used: {e.unquoted()}")
   }
+}
+
+// Replaces the file, all or nothing, unless another run has saved it since the snapshot. Fails with
+// an InputError only if it has left the file as it was.
+pub fn save_state(file: cli.File, snapshot: Snapshot, take modems: List<Modem>) {
+  claim never uses files except [files.read, Snapshot.replace_if_unchanged]
+  claim Snapshot.replace_if_unchanged.calls.size <= 1
+  claim before Snapshot.replace_if_unchanged(seen, path, saved) {
+    seen.bytes == snapshot.bytes
+      and identical(path, file.path())
+      and any encode_state(encoded) returned made {
+        identical(encoded, old modems) and made == saved
+      }
+  }
+
+  claim succeeds == Snapshot.replace_if_unchanged returned _
+  claim if fails InputError {
+    (any Snapshot.replace_if_unchanged failed e { e.reason is :changed })
+      or is_unchanged returned true
+  }
+
+  snapshot.replace_if_unchanged(file.path(), encode_state(modems)) catch io.Error(e) {
+    if e.reason is :changed {
+      fail refusal(file, "wasn't saved, since it changed during this run")
+    }
+
+    if is_unchanged(file.path(), snapshot) { fail refusal(file, "wasn't saved: {e.unquoted()}") }
+    fail UnconfirmedSave {
+      message: "the state file {file.text()} may or may not have been saved: {e.unquoted()}",
+    }
+  }
+}
+
+// False if there's no telling.
+fn is_unchanged(path: Path, earlier: Snapshot) -> Bool {
+  later = file_changes.snapshot(path) catch _ { return false }
+  later.bytes == earlier.bytes
 }
 
 // `is_same_file` sees hard links, but only `is_within` can compare files that don't exist yet.
