@@ -195,6 +195,7 @@ spec fn is_rostered(node: Str, rows: [Assignment]) -> Bool {
 
 spec fn did_a_delivery_fail() -> Bool {
   may_replace failed _
+    or (check_mailbox returned _ and may_replace returned false)
     or save_state failed UnconfirmedSave(_)
     or save_mailbox failed _
     or any deliver returned delivery { delivery is not :sent }

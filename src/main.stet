@@ -28,9 +28,12 @@ data Options {
   sender: Text,        // the address that the digests come from
   state: cli.File?,    // remember every modem in this file, from one run to the next
   dry_run: cli.File?,  // write the digests to this mailbox file, and mail nobody
+  save: Bool,          // save the state file even in a dry run
   now: Moment?,        // make the digests as of this time, and not the time of the run
   no_tls: Bool,        // send without TLS, to a relay on this machine
 }
+  where not save or (state is not none and dry_run is not none),
+    "--save needs both --state and --dry-run"
 
 type LogFiles = List<cli.File> where it.size > 0
 
@@ -111,20 +114,27 @@ claim before deliver(_, _) { were_missing_nodes_reported() }
 claim before deliver(_, _) { were_flawed_files_reported() }
 
 // The state that's saved is what was remembered, brought up to date with all the events. Only a
-// sending run saves it, where it was asked to, and once its inputs and settings are accepted.
+// sending run or --save saves it, where it was asked to, once its inputs and settings are accepted.
 claim before save_state(file, snapshot, modems) {
   did_the_logs_have_events() and any cli.read<Options> returned options {
     options.state is some(named)
       and identical(file, named)
-      and options.dry_run is none
-      and open_relay returned _
+      and (if options.dry_run is none {
+        open_relay returned _
+      } else {
+        options.save and check_mailbox returned _
+      })
       and is_up_to_date(snapshot, modems)
   }
 }
 
-// No mail leaves until that's done.
+// No mail leaves, and no mailbox is written, until that's done.
 claim before deliver(_, _) {
   any cli.read<Options> returned options { options.state is none or save_state returned _ }
+}
+
+claim before save_mailbox(_, _, _) {
+  any cli.read<Options> returned options { not options.save or save_state returned _ }
 }
 
 // There's no other way to send or write anything.
@@ -235,6 +245,11 @@ fn run(options: Options) -> Outcome {
   }
 
   is_delivered = if options.dry_run is some(file) {
+    check_mailbox(file)
+    if options.save and not remember(options.state, state.snapshot, plant) {
+      return :not_all_delivered
+    }
+
     mails = digests.map(digest => to_mail(digest, context))
     prove every message in mails { is_made_for(options, message) }
     write_dry_run(file, mails)
@@ -324,19 +339,30 @@ fn remember(state_file: cli.File?, snapshot: Snapshot, take plant: Plant) -> Boo
   true
 }
 
+// This comes before the state is saved, since a refusal has to leave that untouched.
+fn check_mailbox(file: cli.File) {
+  claim fails == may_replace returned false
+
+  // A mailbox that can't be looked at is a failed delivery, which `write_dry_run` reports.
+  is_replaceable = may_replace(file.path()) catch io.Error(_) { return }
+  if not is_replaceable {
+    fail InputError { message: "{file.text()} exists, and isn't an earlier dry run's mailbox" }
+  }
+}
+
 // Returns whether the mailbox was written.
 fn write_dry_run(file: cli.File, mails: [smtp.Mail]) -> Bool {
-  claim if succeeds and result {
+  claim if result {
     any save_mailbox(_, saved, _) returned _ { identical(saved, mails) }
   }
 
-  claim if succeeds and not result { may_replace failed _ or save_mailbox failed _ }
-  claim if fails { may_replace returned false and save_mailbox never called }
+  claim if not result {
+    may_replace failed _ or may_replace returned false or save_mailbox failed _
+  }
 
   {
-    if not may_replace(file.path()) {
-      fail InputError { message: "{file.text()} exists, and isn't an earlier dry run's mailbox" }
-    }
+    // Something may have been put there since `check_mailbox`, even the state under another name.
+    if not may_replace(file.path()) { fail io.error(file.path(), :exists) }
 
     save_mailbox(file.path(), mails, Clock.now())
   } catch io.Error(e) {

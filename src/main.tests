@@ -800,3 +800,106 @@ test "a run whose settings or inputs are refused saves nothing" with scenarios {
     }
   })
 }
+
+const saving = "--state plant.state --save"
+
+test "--save needs both --state and --dry-run" with scenarios {
+  with_tool(() => {
+    since = checkpoint()
+    other = each("", "--state plant.state", "--dry-run out.mbox")
+    result = run_command("{usual} --save {other} day.log")
+    expect result == refusal("--save needs both --state and --dry-run (see --help)")
+    expect read_file_bytes("plant.state") is none and read_file("out.mbox") is none
+    expect since.outgoing_calls("").is_empty()
+  })
+}
+
+test "--save saves nothing if the mailbox is refused, and saves if it can't be written"
+    with scenarios {
+  with_tool(() => {
+    expect run_command("{usual} {saving} --dry-run roster.csv day.log").exit_code == 2
+    expect read_file_bytes("plant.state") is none
+
+    write_file("denied.mbox", "From someone")
+    main_host().edit_disk(disk => { disk.denied = ["denied.mbox"] })
+    mailbox = each("gone/out.mbox", "day.log/out.mbox", "denied.mbox")
+    result = run_command("{usual} {saving} --dry-run {mailbox} day.log")
+    expect result.exit_code == 3
+    expect result.stdout == "saved 3 modems (1 reduced, 1 offline) to plant.state\n"
+  })
+}
+
+test "--save writes no mailbox if it can't save" with scenarios {
+  with_tool(() => {
+    expect dry_run("--state gone/plant.state --save day.log").exit_code == 2
+    expect read_file("out.mbox") is none
+  })
+}
+
+fn night(now: Str, arguments: Str, roster: Str = "roster.csv") -> CommandResult {
+  run_command(
+    "--roster {roster} --from noc@cable.example --now {now} --dry-run out.mbox {arguments}"
+  )
+}
+
+test "the ticket's nights" with scenarios {
+  jan04 = """
+    2027-01-04T08:00:00Z N1 00:1a:2b:00:00:01 31/32 lost 17
+    2027-01-04T09:00:00Z N2 00:1a:2b:00:00:02 0/32 status
+    2027-01-04T10:00:00Z N2 00:1a:2b:00:00:03 31/32 lost 4
+
+    """
+  jan06 = """
+    2027-01-06T10:00:00Z N2 00:1a:2b:00:00:03 32/32 restored 4
+    2027-01-06T20:00:00Z N1 00:1a:2b:00:00:04 31/32 lost 9
+
+    """
+  with_tool(() => {
+    write_file("roster.csv", "node,email\nN1,ann@cable.example\nN2,bo@cable.example\n")
+    write_file("bo.csv", "node,email\nN2,bo@cable.example\n")
+    write_file("jan04.log", jan04)
+    write_file("trial.log", "2027-01-05T12:00:00Z N1 00:1a:2b:00:00:01 32/32 restored 17\n")
+    write_file("jan06.log", jan06)
+    write_file("empty.log", "")
+    write_file("feb03.log", "2027-02-03T08:00:00Z N2 00:1a:2b:00:00:03 32/32 status\n")
+    wrote = "wrote 2 digests to out.mbox\n"
+    saved = "saved 4 modems (2 reduced, 1 offline) to plant.state\n"
+
+    expect night("2027-01-04T23:00:00Z", "{saving} jan04.log") == CommandResult {
+      exit_code: 1,
+      stdout: "saved 3 modems (2 reduced, 1 offline) to plant.state\n{wrote}",
+      stderr: afresh_warning,
+    }
+
+    expect night("2027-01-05T23:00:00Z", "--state plant.state trial.log")
+      == CommandResult { stdout: wrote }
+    for log in ["jan06.log", "jan04.log"] {
+      expect night("2027-01-06T23:00:00Z", "{saving} {log}")
+        == CommandResult { stdout: saved + wrote }
+      expect saved_mails()[0].1.lines()[2..] == [
+        "Node N1: 2 reduced, 0 offline, of 2 modems in the logs",
+        "  00:1a:2b:00:00:01  31/32  for 2d 15h  lost 17  last seen 2027-01-04",
+        "  00:1a:2b:00:00:04  31/32  for 3h 00m  lost 9",
+      ]
+    }
+
+    expect night("2027-01-07T23:00:00Z", "{saving} empty.log") == CommandResult {
+      exit_code: 2,
+      stderr: empty_log_warning("empty.log") + "partial-digest: the logs have no events\n",
+    }
+
+    expect night("2027-01-06T19:59:59Z", "{saving} jan04.log")
+      == refusal("the state file plant.state holds an event that's dated after the digest's time")
+    expect night("2027-02-03T09:00:01Z", "{saving} feb03.log", "bo.csv") == CommandResult {
+      exit_code: 1,
+      stdout: "{saved}wrote 1 digest to out.mbox\n",
+      stderr: "partial-digest: node N1 is in the logs but not in the roster\n",
+    }
+
+    expect saved_mails()[0].1.lines()[2..]
+      == ["Node N2: 0 reduced, 1 offline (1 not seen for 30 days), of 2 modems in the logs"]
+    expect night("2027-01-06T23:00:00Z", "--state jan04.log --save jan06.log")
+      == refusal("the state file jan04.log wasn't saved by this program")
+    expect read_file("jan04.log") == jan04
+  })
+}

@@ -106,7 +106,11 @@ fn is_unchanged(path: Path, earlier: Snapshot) -> Bool {
 
 // `is_same_file` sees hard links, but only `is_within` can compare files that don't exist yet.
 fn is_one_file(first: Path, second: Path) -> Bool {
-  io.is_same_file(first, second) or (io.is_within(first, second) and io.is_within(second, first))
+  {
+    io.is_same_file(first, second) or (io.is_within(first, second) and io.is_within(second, first))
+  } catch io.Error(_) {
+    false  // A path that can't be followed is reported when it's read or written.
+  }
 }
 
 fn refusal(file: cli.File, reason: Str) -> InputError {
