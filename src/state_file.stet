@@ -1,6 +1,7 @@
 // Reads and saves the file that carries what's known of every modem from one run to the next.
 import cli
 import file_changes { Snapshot }
+import file_details
 import io
 import ./inputs { InputError }
 import ./modems { Modem, Modems, is_keyed_by_mac }
@@ -104,10 +105,13 @@ fn is_unchanged(path: Path, earlier: Snapshot) -> Bool {
   later.bytes == earlier.bytes
 }
 
-// `is_same_file` sees hard links, but only `is_within` can compare files that don't exist yet.
+// `is_same_file` sees hard links, but only `is_within` can compare files that don't exist yet. It
+// doesn't follow a link to such a file, as a save would.
 fn is_one_file(first: Path, second: Path) -> Bool {
   {
-    io.is_same_file(first, second) or (io.is_within(first, second) and io.is_within(second, first))
+    if io.is_same_file(first, second) { return true }
+    (one, other) = (file_details.resolve_link(first), file_details.resolve_link(second))
+    io.is_within(one, other) and io.is_within(other, one)
   } catch io.Error(_) {
     false  // A path that can't be followed is reported when it's read or written.
   }

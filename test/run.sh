@@ -41,6 +41,19 @@ expect_text out.mbox '31/32  for at least 15h 00m  lost 1 unnamed channel'
 expect_exit 101 sh -c '"$@" > /dev/full' sh "$@" --dry-run full.mbox day.log
 expect_text full.mbox 'To: ann@x.example'
 
+# The state file can't be the mailbox under another name, even one that leads to nothing yet.
+ln -s plant.state link
+expect_exit 2 "$@" --state plant.state --dry-run link day.log
+expect_text err 'plant.state is also the mailbox'
+expect_exit 2 "$@" --state link --save --dry-run "$PWD/plant.state" day.log
+expect_text err 'link is also the mailbox'
+test ! -e plant.state
+
+expect_exit 1 "$@" --state link --save --dry-run out.mbox day.log
+ln plant.state hard-link
+expect_exit 2 "$@" --state plant.state --save --dry-run hard-link day.log
+expect_text err 'plant.state is also the mailbox'
+
 expect_exit 2 "$@" --dry-run out.mbox missing.log
 expect_text err 'no such file or folder'
 
