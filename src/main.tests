@@ -1,4 +1,5 @@
 // These tests run the real main on a simulated machine.
+import random
 import tasks
 import extra/mbox
 import extra/mime
@@ -6,9 +7,9 @@ import server/scenarios {
   Checkpoint, CommandResult, checkpoint, mail_relay_address, main_host, set_certificate_problem,
   set_peer, start_command, wait, read_file, read_file_bytes, run_command, write_file,
 }
-import ./model { Day, Letter, busy_day }
+import ./model { Day, Letter, Memory, busy_day }
 import ./modems { replay }
-import ./samples { events_of, log_line }
+import ./samples { at, events_of, log_line }
 import ./state_format { encode_state }
 
 const roster_text = "node,email\nN1,ann@x.example\nN2,bo@x.example\nN3,Ann@x.example\n"
@@ -901,5 +902,85 @@ test "the ticket's nights" with scenarios {
     expect night("2027-01-06T23:00:00Z", "--state jan04.log --save jan06.log")
       == refusal("the state file jan04.log wasn't saved by this program")
     expect read_file("jan04.log") == jan04
+  })
+}
+
+// Each night is tried without saving, and is then run for real or with --save, twice.
+fn check_nights_against_model(nights: [(Day, Bool)]) {
+  with_tool(() => {
+    var memory = Memory {}
+    for (day, is_sent) in nights {
+      write_file("roster.csv", day.roster())
+      for (name, text) in day.log_files() { write_file(name, text) }
+      logs = day.log_files().map(log => log.0).join(" ")
+      mails = day.expected_mails(memory)
+
+      before = read_file_bytes("plant.state")
+      trial = dry_run("--state plant.state {logs}")
+      expect trial.stderr == day.expected_warnings(memory, is_afresh: before is none)
+      expect read_file_bytes("plant.state") == before
+      if day.is_refused() {
+        expect trial.exit_code == 2 and dry_run("{saving} {logs}") == trial
+        expect read_file_bytes("plant.state") == before
+        continue
+      }
+
+      expect saved_letters() == mails
+      for _ in 0..2 {
+        warnings = day.expected_warnings(memory, is_afresh: memory.readings.is_empty())
+        memory = memory.after(day)
+        since = checkpoint()
+        result = if is_sent { send_with_state(logs) } else { dry_run("{saving} {logs}") }
+        expect result.exit_code == (if warnings.is_empty() { 0 } else { 1 })
+        expect result.stderr == warnings and result.stdout.starts_with(memory.expected_summary())
+        expect (if is_sent { sent_letters(since) } else { saved_letters() }) == mails
+      }
+    }
+  })
+}
+
+type Nights = List<(Day, Bool)> where it.size <= 3
+
+test "night by night, it matches the model, and a repeated run gives the same digests" (
+  nights: Nights,
+) with scenarios {
+  check_nights_against_model(nights)
+}
+
+test "it matches on busy nights too" (seeds: [u32; 3]) with scenarios {
+  check_nights_against_model(seeds.map(seed => (busy_day(seed), seed % 2 == 0)))
+}
+
+// Returns a shuffled log of a few modems, whose times include both `start` and `end`.
+fn random_log(edit rng: random.Rng, start: Moment, end: Moment) -> Text {
+  var log = ""
+  for _ in 0..=rng.below(12) {
+    time = start + (end - start) / 4 * rng.below(5)
+    channels = "{rng.below(3)},{rng.below(3)}"
+    change = ["status", "lost {channels}", "restored {channels}"][rng.below(3)]
+    log.add("{time} N{1 + rng.below(3)} {rng.below(6).hex(12)} {rng.below(4)}/3 {change}\n")
+  }
+
+  log
+}
+
+test "each night's digests are those of one run that's given every log so far" (seed: u32)
+    with scenarios {
+  with_tool(() => {
+    var rng = random.new(seed), now = at("23:00"), logs = ""
+    for number in 0..5 {
+      start = now
+      now += [0s, 24h, 24h, 20 * 24h][rng.below(4)]
+      write_file("{number}.log", random_log(edit rng, start, now))
+      logs.add(" {number}.log")
+
+      expect night("{now}", logs).exit_code == 0
+      expected = saved_letters()
+      for repeat in 0..2 {
+        is_afresh = number == 0 and repeat == 0
+        expect night("{now}", "{saving} {number}.log").exit_code == (if is_afresh { 1 } else { 0 })
+        expect saved_letters() == expected
+      }
+    }
   })
 }

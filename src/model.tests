@@ -59,6 +59,9 @@ data Row { node: NodeId, technician: Small, is_upper_case: Bool }
 // All that a run reads.
 pub data Day { logs: LogFiles, rows: List<Row> }
 
+// What a state file stands for: the readings of earlier runs, without those that were ignored.
+pub data Memory { readings: List<Reading> = [] }
+
 pub data Letter { to: Text, subject: Text, body: Text }
 
 // Returns a day with far more lines for each modem, or modems on each node, than generated ones
@@ -205,10 +208,31 @@ fn Day.damaged_count(self) -> Int {
 
 pub fn Day.is_refused(self) -> Bool { @readings().is_empty() }
 
+pub fn Memory.after(self, day: Day) -> Memory {
+  // A greater `time` is a later one.
+  kept = day.readings().filter(
+    reading => not @readings.any(
+      earlier => earlier.modem == reading.modem and earlier.time > reading.time
+    )
+  )
+  Memory { readings: @readings + kept }
+}
+
+fn Memory.latest_readings(self) -> List<Reading> { histories_in(@readings).map(latest) }
+
+// What a run prints when it has saved this.
+pub fn Memory.expected_summary(self) -> Text {
+  modems = @latest_readings()
+  reduced = modems.count(last => last.is_reduced())
+  offline = modems.count(last => last.bonded == 0)
+  "saved {counted(modems.size, "modem")} ({reduced} reduced, {offline} offline) to plant.state\n"
+}
+
 fn counted(count: Int, noun: Str) -> Text { "{count} {noun}{if count == 1 { "" } else { "s" }}" }
 
 // What a run at 2027-01-06 23:00 prints on standard error.
-pub fn Day.expected_warnings(self) -> Text {
+pub fn Day.expected_warnings(self, memory: Memory = Memory {}, is_afresh: Bool = false) -> Text {
+  reduced = memory.after(self).latest_readings().filter(last => last.is_reduced())
   var text = ""
   for log_index, log in @logs {
     for index, line in log.lines {
@@ -218,7 +242,8 @@ pub fn Day.expected_warnings(self) -> Text {
   }
 
   for node, name in node_names {
-    if @logs.any(log => log.lines.any(line => line.names(node)))
+    is_named = @logs.any(log => log.lines.any(line => line.names(node)))
+    if (is_named or reduced.any(last => last.node == node))
         and not @rows.any(row => row.node == node) {
       text.add("partial-digest: node {name} is in the logs but not in the roster\n")
     }
@@ -241,6 +266,11 @@ pub fn Day.expected_warnings(self) -> Text {
     text.add("partial-digest: skipped {counted(@damaged_count(), "damaged line")}\n")
   }
 
+  if is_afresh {
+    text.add("partial-digest: the state file plant.state doesn't exist, ")
+    text.add("so this run is starting afresh\n")
+  }
+
   if @is_refused() and @damaged_count() > 0 {
     text.add("partial-digest: no line of the logs could be read\n")
   } else if @is_refused() {
@@ -251,9 +281,9 @@ pub fn Day.expected_warnings(self) -> Text {
 }
 
 // The mails of that run.
-pub fn Day.expected_mails(self) -> List<Letter> {
+pub fn Day.expected_mails(self, memory: Memory = Memory {}) -> List<Letter> {
   if @is_refused() { return [] }
-  histories = histories_in(@readings())
+  histories = histories_in(memory.after(self).readings)
   var mails = List<Letter>()
   for index, first in @rows {
     if @rows[..index].any(row => row.technician == first.technician) { continue }
