@@ -4,8 +4,9 @@ import tasks
 import extra/mbox
 import extra/mime
 import server/scenarios {
-  Checkpoint, CommandResult, checkpoint, mail_relay_address, main_host, set_certificate_problem,
-  set_peer, start_command, wait, read_file, read_file_bytes, run_command, write_file,
+  Checkpoint, CommandResult, check_all_or_nothing, check_concurrent, checkpoint, mail_relay_address,
+  main_host, set_certificate_problem, set_peer, start_command, wait, read_file, read_file_bytes,
+  run_command, write_file,
 }
 import ./model { Day, Letter, Memory, busy_day }
 import ./modems { replay }
@@ -982,5 +983,69 @@ test "each night's digests are those of one run that's given every log so far" (
         expect saved_letters() == expected
       }
     }
+  })
+}
+
+test "whatever fails, the state is whole, is untouched after exit 2, and is saved before delivery"
+    with scenarios {
+  with_tool(() => {
+    write_file("early.log", log_of(["07:00 N1 d 7/8 lost 1"]))
+    if each(true, false) { expect send_with_state("early.log").exit_code == 1 }
+    before = read_file_bytes("plant.state")
+    if before is some(state) { write_file("trial.state", state) }
+    expect run_command("{usual} --state trial.state day.log").exit_code <= 1
+    after = read_file_bytes("trial.state")
+
+    since = checkpoint()
+    mode = each("", "--save --dry-run out.mbox")
+    result = simulate(() => send_with_state("{mode} day.log"))
+    wait(1h)
+    found = read_file_bytes("plant.state")
+    expect found == before or found == after
+    if result.exit_code == 2 { expect found == before }
+
+    has_delivered = not since.outgoing_calls("").is_empty() or read_file("out.mbox") is not none
+    if has_delivered or result.exit_code <= 1 or result.stdout != "" { expect found == after }
+    if result.stderr.contains("been saved") { expect result.exit_code == 3 and not has_delivered }
+  })
+}
+
+test "a run that's stopped while it saves can be run again" with scenarios {
+  with_tool(() => {
+    write_file("plant.state", state_after(["07:00 N1 d 7/8 lost 1"]))
+    check_all_or_nothing("{usual} {saving} --dry-run out.mbox day.log", ignored_files: ["out.mbox"])
+  })
+}
+
+test "of two runs at once, each has its events saved or exits with 2" with scenarios {
+  with_tool(() => {
+    if each(true, false) {
+      write_file("plant.state", state_after(["07:00 N2 d 8/8 status"]))
+    }
+
+    for index in 0..2 {
+      write_file("{index}.log", log_of(["08:00 N1 {index} 7/8 lost 1"]))
+    }
+
+    results = simulate(only: [], () => tasks.map_index(2, index => dry_run("{saving} {index}.log")))
+    expect results.any(result => result.exit_code <= 1)
+
+    expect dry_run("--state plant.state day.log").exit_code == 0
+    for index, result in results {
+      is_saved = saved_mails()[0].1.contains("  00:00:00:00:00:0{index}  ")
+      expect is_saved == (result.exit_code <= 1)
+      if not is_saved {
+        expect result.exit_code == 2 and result.stderr.contains("it changed")
+      }
+    }
+  })
+}
+
+test "wherever one run meets another, the state is as if they had taken turns" with scenarios {
+  with_tool(() => {
+    write_file("plant.state", state_after(["07:00 N2 d 8/8 status"]))
+    write_file("more.log", log_of(["08:00 N1 e 7/8 lost 1"]))
+    command = "{usual} --state plant.state"
+    check_concurrent("{command} day.log", "{command} more.log", busy: ["changed during this run"])
   })
 }

@@ -109,7 +109,8 @@ fn is_unchanged(path: Path, earlier: Snapshot) -> Bool {
 // doesn't follow a link to such a file, as a save would.
 fn is_one_file(first: Path, second: Path) -> Bool {
   {
-    if io.is_same_file(first, second) { return true }
+    // One look can be fooled if another run saves both meanwhile, and the disk reuses an inode.
+    if io.is_same_file(first, second) and io.is_same_file(second, first) { return true }
     (one, other) = (file_details.resolve_link(first), file_details.resolve_link(second))
     io.is_within(one, other) and io.is_within(other, one)
   } catch io.Error(_) {
