@@ -15,38 +15,31 @@ spec fn is_made_for(options: Options, message: smtp.Mail) -> Bool {
           and context.skipped_lines == logs.skipped_lines
           and context.sender.as_str() == options.sender
           and (options.now is none or options.now == context.now)
-          and any read_state(state_file, _, _) returned state {
-            identical(state_file, options.state)
-              and any report_events(events, now, remembered) returned plant {
-                identical(events, logs.events)
-                  and now == context.now
-                  and identical(remembered, state.remembered)
-                  and any planned in plan_digests(rows, plant.reports) {
-                    identical(planned, digest)
-                  }
-              }
+          and (any read_state(state_file, _, _) returned _ { identical(state_file, options.state) })
+          and any report_events returned plant {
+            is_from_what_was_read(plant, context.now)
+              and any planned in plan_digests(rows, plant.reports) { identical(planned, digest) }
           }
       }
     }
   }
 }
 
-// True if these are the modems that the state file had in this snapshot, after all of the events.
-spec fn is_up_to_date(snapshot: Snapshot, modems: [Modem]) -> Bool {
+// True if this is what all of the events made of the modems in the state file.
+spec fn is_from_what_was_read(plant: Plant, now: Moment) -> Bool {
   any read_state returned state {
-    state.snapshot.bytes == snapshot.bytes and any read_logs returned logs {
-      any report_events(events, _, remembered) returned plant {
-        identical(events, logs.events)
+    any read_logs returned logs {
+      any report_events(events, time, remembered) returned made {
+        events == logs.events
+          and time == now
           and identical(remembered, state.remembered)
-          and identical(modems, plant.modems)
+          and identical(made, plant)
       }
     }
   }
 }
 
-spec fn was_state_left_alone() -> Bool {
-  save_state never returned _ and not save_state failed UnconfirmedSave(_)
-}
+spec fn did_saving_fail() -> Bool { save_state failed _ or save_state returned :unknown(_) }
 
 spec fn did_the_logs_have_events() -> Bool {
   read_logs returned _ and every read_logs returned logs { not logs.events.is_empty() }
@@ -113,7 +106,33 @@ spec fn covers(digest: Digest, row: Assignment, events: [Event], remembered: Mod
 
 // True if this event leaves its modem with reduced bonding.
 spec fn is_still_reduced(event: Event, events: [Event], remembered: Modems) -> Bool {
+  opaque
   is_last_known(event, events, remembered) and 0 < event.bonded < event.provisioned
+}
+
+spec fn lists_all_reduced(
+  reports: Map<Node, NodeReport>,
+  events: [Event],
+  remembered: Modems,
+) -> Bool {
+  opaque
+  every event: Event {
+    if is_still_reduced(event, events, remembered) {
+      any modem in report_on(reports, event.node).reduced { modem.last == event }
+    }
+  }
+}
+
+proof fn planned_digests_cover(
+  rows: [Assignment],
+  reports: Map<Node, NodeReport>,
+  events: [Event],
+  remembered: Modems,
+) {
+  require lists_all_reduced(reports, events, remembered)
+  claim every row in rows {
+    any digest in plan_digests(rows, reports) { covers(digest, row, events, remembered) }
+  }
 }
 
 proof fn carried_digest_serves(
@@ -196,7 +215,7 @@ spec fn is_rostered(node: Str, rows: [Assignment]) -> Bool {
 spec fn did_a_delivery_fail() -> Bool {
   may_replace failed _
     or (check_mailbox returned _ and may_replace returned false)
-    or save_state failed UnconfirmedSave(_)
+    or save_state returned :unknown(_)
     or save_mailbox failed _
     or any deliver returned delivery { delivery is not :sent }
 }
@@ -209,6 +228,6 @@ spec fn was_something_refused(options: Options) -> Bool {
     or read_logs failed _
     or (any read_logs returned logs { logs.events.is_empty() })
     or open_relay failed _
-    or save_state failed InputError(_)
+    or save_state failed _
     or may_replace returned false
 }

@@ -13,10 +13,10 @@ import ./events { Event, Node }
 import ./inputs { InputError, LogFile, read_logs, read_roster }
 import ./mailbox { may_replace, save_mailbox }
 import ./modems { Modem, Modems, is_last_known }
-import ./nodes { Plant, nodes_with_reduced, report_events }
+import ./nodes { NodeReport, Plant, nodes_with_reduced, report_events, report_on }
 import ./relay { deliver, did_the_relay_fail_everyone, open_relay }
 import ./roster { Assignment, identity, unrostered_nodes }
-import ./state_file { UnconfirmedSave, read_state, save_state }
+import ./state_file { read_state, save_state }
 import ./wording { Context, carries, shows, to_mail }
 
 // Mails each field technician a digest of the modems on their nodes that have reduced bonding.
@@ -124,17 +124,20 @@ claim before save_state(file, snapshot, modems) {
       } else {
         options.save and check_mailbox returned _
       })
-      and is_up_to_date(snapshot, modems)
+      and (any read_state returned state { state.snapshot.bytes == snapshot.bytes })
+      and any report_events(_, now, _) returned plant {
+        is_from_what_was_read(plant, now) and identical(modems, plant.modems)
+      }
   }
 }
 
 // No mail leaves, and no mailbox is written, until that's done.
 claim before deliver(_, _) {
-  any cli.read<Options> returned options { options.state is none or save_state returned _ }
+  any cli.read<Options> returned options { options.state is none or save_state returned :saved }
 }
 
 claim before save_mailbox(_, _, _) {
-  any cli.read<Options> returned options { not options.save or save_state returned _ }
+  any cli.read<Options> returned options { not options.save or save_state returned :saved }
 }
 
 // There's no other way to send or write anything.
@@ -158,7 +161,7 @@ fn main() -> u8 {
   claim if result == 2 { mail.send never called and save_mailbox never called }
 
   // Nor was the state file replaced.
-  claim if result == 2 { was_state_left_alone() }
+  claim if result == 2 { save_state never returned _ }
 
   // It takes an option, a setting or an input that was refused, so main can't just give up.
   claim if result == 2 {
@@ -173,7 +176,7 @@ fn main() -> u8 {
 
   // Trouble with one technician's mail never costs another theirs.
   claim not open_relay returned _
-    or save_state failed _
+    or did_saving_fail()
     or was_everyone_tried()
     or did_the_relay_fail_everyone()
 
@@ -193,12 +196,12 @@ fn run(options: Options) -> Outcome {
   claim if succeeds and result is :delivered { were_inputs_sound() }
   claim if succeeds and result is :not_all_delivered { did_a_delivery_fail() }
   claim not open_relay returned _
-    or save_state failed _
+    or did_saving_fail()
     or was_everyone_tried()
     or did_the_relay_fail_everyone()
   claim if succeeds { result is not :not_started }
   claim if fails { mail.send never called and save_mailbox never called }
-  claim if fails { was_state_left_alone() }
+  claim if fails { save_state never returned _ }
   claim if fails { was_something_refused(options) }
   claim before deliver(_, _) { were_missing_nodes_reported() }
   claim before deliver(_, _) { were_flawed_files_reported() }
@@ -218,11 +221,24 @@ fn run(options: Options) -> Outcome {
   context = Context { sender, now, skipped_lines: logs.skipped_lines }
 
   spec events = logs.events
+  spec skipped_nodes = logs.skipped_nodes
   spec remembered = state.remembered
   has_events = not logs.events.is_empty()
   var unrostered = unrostered_nodes(logs.events, logs.skipped_nodes, assignments)
   plant = report_events(take logs.events, now, take state.remembered)
-  unrostered.add_all(unrostered_nodes([], nodes_with_reduced(plant.reports), assignments))
+  prove lists_all_reduced(plant.reports, events, remembered)
+  troubled = nodes_with_reduced(plant.reports)
+  prove every event: Event {
+    if is_still_reduced(event, events, remembered) { troubled.has(event.node) }
+  }
+
+  unrostered.add_all(unrostered_nodes([], troubled, assignments))
+  prove every node in troubled { is_rostered(node, assignments) or unrostered.has(node) }
+  prove every event in events {
+    is_rostered(event.node, assignments) or unrostered.has(event.node)
+  }
+
+  prove every node in skipped_nodes { is_rostered(node, assignments) or unrostered.has(node) }
 
   warnings = warnings_about(unrostered, logs.files, logs.skipped_lines, state.missing_file)
   for index, warning in warnings {
@@ -231,7 +247,22 @@ fn run(options: Options) -> Outcome {
     warn(warning)
   }
 
+  prove every node in unrostered {
+    was_warned("node {node} is in the logs but not in the roster")
+  }
+
+  prove every event in events { is_rostered_or_reported(event.node, assignments) }
+  prove every node in skipped_nodes { is_rostered_or_reported(node, assignments) }
+  prove every event: Event {
+    if is_still_reduced(event, events, remembered) {
+      is_rostered_or_reported(event.node, assignments)
+    }
+  }
+
   prove were_missing_nodes_reported()
+  prove were_flawed_files_reported()
+  prove if warnings.is_empty() { unrostered.is_empty() }
+  prove if warnings.is_empty() { were_inputs_sound() }
 
   // The export failed or these are the wrong files, and the digests would say that all is well.
   if not has_events {
@@ -240,6 +271,8 @@ fn run(options: Options) -> Outcome {
   }
 
   digests = plan_digests(assignments, plant.reports)
+  prove is_from_what_was_read(plant, now)
+  proof planned_digests_cover(assignments, plant.reports, events, remembered)
   prove every row in assignments {
     any digest in digests { covers(digest, row, events, remembered) }
   }
@@ -323,6 +356,10 @@ fn warnings_about(
 
 // Saves the state, if there's a file for it. Returns whether the digests may be delivered.
 fn remember(state_file: cli.File?, snapshot: Snapshot, take plant: Plant) -> Bool {
+  claim if fails { save_state failed _ and save_state never returned _ }
+  claim if succeeds and result { state_file is none or save_state returned :saved }
+  claim if succeeds and not result { save_state returned :unknown(_) }
+
   file = state_file else return true
   reports = plant.reports.values()
   reduced = reports.sum(report => report.reduced.size)
@@ -330,8 +367,8 @@ fn remember(state_file: cli.File?, snapshot: Snapshot, take plant: Plant) -> Boo
   modems = plant.modems.size.with_noun("modem", "modems")
 
   // Exit code 2 promises that the file is untouched, so this can't be a refusal.
-  save_state(file, snapshot, take plant.modems) catch UnconfirmedSave(e) {
-    warn("nothing was delivered, because {e.message}")
+  if save_state(file, snapshot, take plant.modems) is :unknown(reason) {
+    warn("nothing was delivered, since {file.text()} may or may not have been saved: {reason}")
     return false
   }
 

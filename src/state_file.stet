@@ -15,8 +15,8 @@ pub data State {
   missing_file: Text? = none,
 }
 
-// A save failed, but perhaps only after the new file had taken the old one's place.
-pub data UnconfirmedSave { message: Text }
+// `unknown` means that it failed, but perhaps only after the new file took the old one's place.
+pub type Save = saved | unknown(Text)
 
 // Returns what a run that makes its digests at `now` starts from. With no file, that's nothing.
 pub fn read_state(state_file: cli.File?, mailbox: cli.File?, now: Moment) -> State {
@@ -68,9 +68,9 @@ pub fn read_state(state_file: cli.File?, mailbox: cli.File?, now: Moment) -> Sta
   }
 }
 
-// Replaces the file, all or nothing, unless another run has saved it since the snapshot. Fails with
-// an InputError only if it has left the file as it was.
-pub fn save_state(file: cli.File, snapshot: Snapshot, take modems: List<Modem>) {
+// Replaces the file, all or nothing, unless another run has saved it since the snapshot. Fails only
+// if it has left the file as it was.
+pub fn save_state(file: cli.File, snapshot: Snapshot, take modems: List<Modem>) -> Save {
   claim never uses files except [files.read, Snapshot.replace_if_unchanged]
   claim Snapshot.replace_if_unchanged.calls.size <= 1
   claim before Snapshot.replace_if_unchanged(seen, path, saved) {
@@ -81,8 +81,8 @@ pub fn save_state(file: cli.File, snapshot: Snapshot, take modems: List<Modem>) 
       }
   }
 
-  claim succeeds == Snapshot.replace_if_unchanged returned _
-  claim if fails InputError {
+  claim (succeeds and result is :saved) == Snapshot.replace_if_unchanged returned _
+  claim if fails {
     (any Snapshot.replace_if_unchanged failed e { e.reason is :changed })
       or is_unchanged returned true
   }
@@ -93,10 +93,10 @@ pub fn save_state(file: cli.File, snapshot: Snapshot, take modems: List<Modem>) 
     }
 
     if is_unchanged(file.path(), snapshot) { fail refusal(file, "wasn't saved: {e.unquoted()}") }
-    fail UnconfirmedSave {
-      message: "the state file {file.text()} may or may not have been saved: {e.unquoted()}",
-    }
+    return :unknown(e.unquoted())
   }
+
+  :saved
 }
 
 // False if there's no telling.
