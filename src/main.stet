@@ -131,6 +131,16 @@ claim before save_state(file, snapshot, modems) {
   }
 }
 
+claim before read_state(file, mailbox, _) {
+  any cli.read<Options> returned options {
+    identical(file, options.state) and identical(mailbox, options.dry_run)
+  }
+}
+
+claim before read_logs(files, _) {
+  any cli.read<Options> returned options { identical(files, options.logs) }
+}
+
 // No mail leaves, and no mailbox is written, until that's done.
 claim before deliver(_, _) {
   any cli.read<Options> returned options { options.state is none or save_state returned :saved }

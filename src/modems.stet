@@ -142,6 +142,25 @@ pub fn replay(take events: List<Event>, take remembered: Modems = Map()) -> Mode
   modems
 }
 
+// True if these modems have the last known events of one run that's given the whole history.
+pub spec fn stands_for(modems: Modems, history: [Event]) -> Bool {
+  is_keyed_by_mac(modems)
+    and (every event in history { modems.has(event.mac) })
+    and every _, modem in modems { is_latest(modem.last, history) }
+}
+
+// So night after night, the same modems are listed and counted as if every log were read at once.
+pub proof fn nights_add_up(remembered: Modems, history: [Event], events: List<Event>) {
+  require stands_for(remembered, history)
+  claim stands_for(replay(events, remembered), history + events)
+}
+
+pub proof fn a_repeat_finds_the_same(remembered: Modems, events: List<Event>, mac: Mac) {
+  require is_keyed_by_mac(remembered)
+  claim replay(events, replay(events, remembered)).get(mac)?.last
+    == replay(events, remembered).get(mac)?.last
+}
+
 // True if this is its modem's latest event, whether it's in the list or remembered.
 pub spec fn is_last_known(event: Event, events: [Event], remembered: Modems) -> Bool {
   (is_latest(event, events) and not is_outdated(event, remembered))
