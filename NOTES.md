@@ -36,8 +36,8 @@
   the same time counts as the later. An ignored event is still a usable one, and its node is still
   checked against the roster.
 - "May be incomplete" counts only the lines of the given logs, and not an earlier night's.
-- A state file is refused if it can't be read, wasn't saved by this program, is empty, damaged or cut
-  short, is also the mailbox, or holds an event that's dated after the digest's time.
+- A state file is refused if it can't be read, wasn't saved by this program, is empty, damaged or
+  cut short, is also the mailbox, or holds an event that's dated after the digest's time.
 - If another run saves the state file after this one has read it, this one can't save, and exits 2.
   So neither's events are lost without a word.
 - A duration is in days and hours from 48 hours on, rounded down. "Last seen" takes more than 24
