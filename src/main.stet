@@ -131,6 +131,7 @@ claim before save_state(file, snapshot, modems) {
   }
 }
 
+// Those come from the files that the command names.
 claim before read_state(file, mailbox, _) {
   any cli.read<Options> returned options {
     identical(file, options.state) and identical(mailbox, options.dry_run)
@@ -141,7 +142,7 @@ claim before read_logs(files, _) {
   any cli.read<Options> returned options { identical(files, options.logs) }
 }
 
-// No mail leaves, and no mailbox is written, until that's done.
+// No mail leaves, and no mailbox is written, until the state is saved.
 claim before deliver(_, _) {
   any cli.read<Options> returned options { options.state is none or save_state returned :saved }
 }
@@ -257,6 +258,7 @@ fn run(options: Options) -> Outcome {
     warn(warning)
   }
 
+  // These steps take each source of nodes by itself. Without them the search gives up.
   prove every node in unrostered {
     was_warned("node {node} is in the logs but not in the roster")
   }
