@@ -1,9 +1,10 @@
 # Notes
 
 ## Open questions
-- A disk can fail a save after the new state file has taken the old one's place. The ticket wants
-  exit 2 when a run can't save, and also an untouched file after exit 2. Here the second wins: if
-  the file was or may have been replaced, the run delivers nothing and exits 3. Is that right?
+- What if the `--supervisor` address is also in the roster? The summary would be that technician's
+  second mail, and would cover other people's nodes, which rules 4 and 5 forbid. So they get just
+  their digest, the engineer is told that the summary was left out, and the run exits 1. Refusing
+  the run would cost everyone their digest. Should such a supervisor get both mails?
 
 ## Rules that must always hold
 1. A modem is listed if and only if its last known bonded count is below its provisioned count and
@@ -15,12 +16,13 @@
 6. The engineer is told of every node that the roster lacks, if it's in the logs or a remembered
    modem on it is still reduced.
 7. A dry run mails nobody.
-8. A run that exits with 0 or 1 has sent or written every technician's digest, whole.
+8. A run that exits with 0 or 1 has sent or written every technician's digest, whole, and the
+   summary too, if `--supervisor` names an address that isn't in the roster.
 9. Nobody is mailed from logs that hold no usable event.
 10. An event that's dated after the digest's time never changes which modems are listed, or what's
     said of them.
-11. Exit code 0 means that no log was empty or ended in mid-line, that no line was skipped, and that
-    the run didn't start afresh.
+11. Exit code 0 means that no log was empty or ended in mid-line, that no line was skipped, that the
+    run didn't start afresh, and that no summary was left out.
 12. Night by night, a digest says of each node just what one run given all those nights' usable
     events would, unless an event arrived older than its modem's remembered one.
 13. Repeating a run, with the same logs and `--now`, gives the same digests.
@@ -28,6 +30,11 @@
     old file or the new one, whole.
 15. No remembered modem is ever forgotten, whatever the roster.
 16. A run that's to save its state delivers nothing until it has.
+17. If a save fails, and the state file was or may have been replaced, the run delivers nothing and
+    exits 3.
+18. The summary's counts for a node are those that its digests give, and its subject's total is the
+    sum of its reduced counts.
+19. Without `--supervisor` there's no summary, and a run is just as if the option didn't exist.
 
 ## Other rules that a user would notice
 - Without `--state`, a modem that's in none of the given logs isn't listed, even if it was reduced
@@ -63,12 +70,18 @@
   stands between a time and another word.
 - An event that's dated after the digest's time is a damaged line. One at exactly that time counts.
   Without `--now`, the digest's time is taken once, just before the logs are read.
-- Any mistake in the roster stops the run, and so does a second `--roster` or `--state`. If another
-  option is repeated, its last value is used.
-- Addresses that differ only in case are one technician. Two aliases of one mailbox are two.
+- Any mistake in the roster stops the run, and so does a second `--roster`, `--state` or
+  `--supervisor`. If another option is repeated, its last value is used.
+- Addresses that differ only in case are one technician. Two aliases of one mailbox are two. The
+  supervisor's address is compared with the roster's in the same way.
 - A technician with nothing to fix still gets a digest.
 - A digest has its nodes in the roster's order, and each node's longest-reduced modems first. Its
   times and its subject's date are in UTC.
+- The summary has each node with a reduced modem, remembered or not. The most reduced modems come
+  first, and ties go by the name's bytes, so N10 is before N2. It's sent even if there's no such
+  node, or the roster has no rows.
+- The summary is the last mail, and a failed one is reported in a digest's words. It's tried even if
+  a digest failed, unless the relay's failure has stopped the run.
 - A mail that certainly wasn't delivered, and that the relay didn't refuse for good, gets three
   tries, some seconds apart. One that may have been delivered is reported, and is never sent again.
 - One refused mail doesn't stop the others. If the relay itself is down, refuses the login, or wants
