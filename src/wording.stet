@@ -1,9 +1,10 @@
-// Writes a digest as a mail.
+// Writes a digest or the summary as a mail.
 import smtp
 import time
 import ./digests { Digest, Section }
 import ./events { Event, format_mac }
 import ./modems { Modem }
+import ./summary { Entry, Summary }
 
 // What all of a run's mails have in common. Durations are measured up to `now`.
 pub data Context { sender: smtp.Address, now: Moment, skipped_lines: Size }
@@ -17,11 +18,27 @@ pub fn to_mail(digest: Digest, context: Context) -> smtp.Mail {
   claim carries(result, digest)
 
   listed = digest.sections.sum(section => section.report.reduced.size)
+  subject = "Partial service {time.date(context.now)}: {modems(listed)} on reduced bonding"
+  new_mail(context.sender, digest.to, subject, body(digest, context))
+}
+
+pub fn summary_mail(summary: Summary, context: Context) -> smtp.Mail {
+  total = summary.entries.sum(entry => entry.reduced_count())
+  subject = "Partial service summary {time.date(context.now)}: {modems(total)} on reduced bonding"
+  new_mail(context.sender, summary.to, subject, summary_body(summary, context))
+}
+
+fn new_mail(
+  sender: smtp.Address,
+  to: smtp.Address,
+  take subject: Text,
+  take text: Text,
+) -> smtp.Mail {
   smtp.Mail {
-    sender: smtp.Mailbox { name: "", address: context.sender },
-    to: [smtp.Mailbox { name: "", address: digest.to }],
-    subject: "Partial service {time.date(context.now)}: {modems(listed)} on reduced bonding",
-    text: body(digest, context),
+    sender: smtp.Mailbox { name: "", address: sender },
+    to: [smtp.Mailbox { name: "", address: to }],
+    subject,
+    text,
     // This stops out-of-office replies.
     headers: [smtp.Header { name: "Auto-Submitted", value: "auto-generated" }],
   }
@@ -35,6 +52,7 @@ pub spec fn digest_text(digest: Digest, context: Context) -> [u8] {
 spec fn section_text(section: Section, now: Moment) -> [u8] {
   "\n".bytes
     + node_heading(section).bytes
+    + "\n".bytes
     + longest_first(section.report.reduced).flat_map(modem => modem_line(modem, now).bytes)
 }
 
@@ -62,6 +80,17 @@ fn body(digest: Digest, context: Context) -> Text {
   text
 }
 
+fn summary_body(summary: Summary, context: Context) -> Text {
+  var text = "{opening(context)}\n"
+  if summary.entries.is_empty() { text.add("No node has a reduced modem.\n") }
+  for entry in summary.entries { text.add(summary_line(entry)) }
+  text
+}
+
+fn summary_line(entry: Entry) -> Text {
+  "{node_heading(entry.section)}{if entry.is_rostered { "" } else { " (not in the roster)" }}\n"
+}
+
 fn opening(context: Context) -> Text {
   clock = time.time_of_day(context.now)
   var text = "Modems on reduced bonding at {time.date(context.now)} "
@@ -78,7 +107,7 @@ fn describe_node(section: Section, now: Moment) -> Text {
   claim result == section_text(section, now)
   claim every modem in section.report.reduced { shows(result, modem.last) }
 
-  var text = "\n{node_heading(section)}"
+  var text = "\n{node_heading(section)}\n"
   listed = longest_first(section.report.reduced)
   for index, modem in listed {
     // This makes the proof much quicker.
@@ -91,7 +120,7 @@ fn describe_node(section: Section, now: Moment) -> Text {
 }
 
 fn node_heading(section: Section) -> Text {
-  claim result.starts_with("Node {section.node}: ") and result.ends_with("\n")
+  claim result.starts_with("Node {section.node}: ")
   spec stated = "{section.report.reduced.size} reduced, {section.report.offline_count} offline"
   spec unseen = section.report.unseen_count
   claim if section.report.modem_count > 0 and unseen == 0 {
@@ -103,10 +132,10 @@ fn node_heading(section: Section) -> Text {
   }
 
   report = section.report
-  if report.modem_count == 0 { return "Node {section.node}: no modems in the logs\n" }
+  if report.modem_count == 0 { return "Node {section.node}: no modems in the logs" }
   var counts = "{report.reduced.size} reduced, {report.offline_count} offline"
   if report.unseen_count > 0 { counts.add(" ({report.unseen_count} not seen for 30 days)") }
-  "Node {section.node}: {counts}, of {modems(report.modem_count)} in the logs\n"
+  "Node {section.node}: {counts}, of {modems(report.modem_count)} in the logs"
 }
 
 fn longest_first(listed: [Modem]) -> List<Modem> {

@@ -3,6 +3,7 @@ import ./modems as states
 import ./nodes { report_events }
 import ./roster { parse_roster }
 import ./samples { at, events_of }
+import ./summary { plan_summary }
 
 fn mail_for(lines: [Str], skipped_lines: Size = 0) -> smtp.Mail {
   roster = parse_roster("node,email\nN1,ann@x.example\nN2,ann@x.example\n")
@@ -88,4 +89,42 @@ test "a modem whose last event is more than 24 hours old has that event's date" 
   expect modem_line(modem, at("23:59") + 24h) == "  00:00:00:00:00:0a  7/8  for 46h 59m  lost 1\n"
   expect modem_line(modem, at("23:59") + 24h + 1us)
     == "  00:00:00:00:00:0a  7/8  for 46h 59m  lost 1  last seen 2027-01-06\n"
+}
+
+fn summary_for(lines: [Str], skipped_lines: Size = 0, later: Duration = 0s) -> smtp.Mail {
+  roster = parse_roster("node,email\nN1,ann@x.example\n")
+  address = smtp.Address.parse("noc@x.example") else panic("that's an address")
+  now = at("23:00") + later
+  summary = plan_summary(address, roster, report_events(events_of(lines), now).reports)
+  summary_mail(summary, Context { sender: address, now, skipped_lines })
+}
+
+test "a summary has a digest's headings, and marks a node that the roster lacks" {
+  lines: [Str] = [
+    "08:00 N1 a 6/8 lost 1,2",
+    "08:00 N9 b 7/8 lost 1",
+    "08:00 N9 c 7/8 lost 1",
+    "08:00 N9 d 0/8 status",
+  ]
+  mail = summary_for(lines, later: 30 * 24h)
+  expect mail.subject == "Partial service summary 2027-02-05: 3 modems on reduced bonding"
+  expect mail.text == """
+    Modems on reduced bonding at 2027-02-05 23:00 UTC
+
+    Node N9: 2 reduced, 1 offline (1 not seen for 30 days), of 3 modems in the logs (not in the roster)
+    Node N1: 1 reduced, 0 offline, of 1 modem in the logs
+
+    """
+}
+
+test "a summary says when no node has a reduced modem, and when log lines were skipped" {
+  mail = summary_for(["08:00 N1 a 0/8 status"], skipped_lines: 1)
+  expect mail.subject == "Partial service summary 2027-01-06: 0 modems on reduced bonding"
+  expect mail.text == """
+    Modems on reduced bonding at 2027-01-06 23:00 UTC
+    This may be incomplete, because 1 log line couldn't be read.
+
+    No node has a reduced modem.
+
+    """
 }
