@@ -39,6 +39,14 @@ spec fn is_from_what_was_read(plant: Plant, now: Moment) -> Bool {
   }
 }
 
+spec fn is_one_for_each_address(mails: [smtp.Mail]) -> Bool {
+  every i in 0..mails.size {
+    mails[i].to.size == 1 and every j in 0..i {
+      mails[j].to.size == 1 and identity(mails[j].to[0].address) != identity(mails[i].to[0].address)
+    }
+  }
+}
+
 spec fn did_saving_fail() -> Bool { save_state failed _ or save_state returned :unknown(_) }
 
 spec fn did_the_logs_have_events() -> Bool {
@@ -63,8 +71,8 @@ spec fn was_served(row: Assignment, events: [Event], remembered: Modems) -> Bool
     }
 }
 
-spec fn was_accepted(digest: Digest) -> Bool {
-  any mail.send(_, message, _) returned :accepted(_) { carries(message, digest) }
+spec fn was_accepted(message: smtp.Mail) -> Bool {
+  any mail.send(_, sent, _) returned :accepted(_) { identical(sent, message) }
 }
 
 // True if the mail library was given a mail for each row's technician, whatever came of it.

@@ -33,7 +33,7 @@ pub fn plan_digests(assignments: [Assignment], reports: Map<Node, NodeReport>) -
   technicians_of(assignments).map((_, technician) => digest_for(technician, reports))
 }
 
-pub spec fn has_distinct_recipients(digests: [Digest]) -> Bool {
+spec fn has_distinct_recipients(digests: [Digest]) -> Bool {
   every i in 0..digests.size {
     every j in 0..i { identity(digests[j].to) != identity(digests[i].to) }
   }

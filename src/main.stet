@@ -8,7 +8,7 @@ import io
 import smtp
 import system
 import server/mail
-import ./digests { Digest, has_distinct_recipients, plan_digests }
+import ./digests { Digest, plan_digests }
 import ./events { Event, Node }
 import ./inputs { InputError, LogFile, read_logs, read_roster }
 import ./mailbox { may_replace, save_mailbox }
@@ -88,13 +88,7 @@ claim before deliver(_, message) {
     }
 }
 
-claim before save_mailbox(_, mails, _) {
-  every i in 0..mails.size {
-    mails[i].to.size == 1 and every j in 0..i {
-      mails[j].to.size == 1 and identity(mails[j].to[0].address) != identity(mails[i].to[0].address)
-    }
-  }
-}
+claim before save_mailbox(_, mails, _) { is_one_for_each_address(mails) }
 
 // Only a dry run saves a mailbox, where it was asked to, and over a file that may be replaced.
 claim before save_mailbox(path, _, _) {
@@ -289,19 +283,20 @@ fn run(options: Options) -> Outcome {
     any digest in digests { covers(digest, row, events, remembered) }
   }
 
+  mails = digests.map(digest => to_mail(digest, context))
+  prove every message in mails { is_made_for(options, message) }
+
   is_delivered = if options.dry_run is some(file) {
     check_mailbox(file)
     if options.save and not remember(options.state, state.snapshot, plant) {
       return :not_all_delivered
     }
 
-    mails = digests.map(digest => to_mail(digest, context))
-    prove every message in mails { is_made_for(options, message) }
     write_dry_run(file, mails)
   } else {
     relay = open_relay(options.no_tls)
     if not remember(options.state, state.snapshot, plant) { return :not_all_delivered }
-    send_all(relay, digests, context)
+    send_all(relay, mails)
   }
 
   prove if is_delivered {
@@ -425,34 +420,34 @@ fn write_dry_run(file: cli.File, mails: [smtp.Mail]) -> Bool {
 
 // Returns whether the relay accepted every mail. Each result is printed as it comes, so that the
 // engineer knows who has been mailed even if the run is interrupted.
-fn send_all(relay: mail.Relay, digests: [Digest], context: Context) -> Bool {
-  proved require has_distinct_recipients(digests)
+fn send_all(relay: mail.Relay, mails: [smtp.Mail]) -> Bool {
+  proved require is_one_for_each_address(mails)
   claim if result {
-    every digest in digests { was_accepted(digest) }
+    every message in mails { was_accepted(message) }
   }
 
   claim if not result {
     any deliver returned delivery { delivery is not :sent }
   }
 
-  claim did_the_relay_fail_everyone() or every digest in digests { was_tried(digest.to) }
+  claim did_the_relay_fail_everyone() or every message in mails { was_tried(message.to[0].address) }
 
   var sent = 0
-  for index, digest in digests {
+  for index, message in mails {
     invariant every deliver(_, earlier) returned _ {
-      earlier.to.size == 1 and any done in 0..index { earlier.to[0].address == digests[done].to }
+      any done in 0..index { identical(earlier, mails[done]) }
     }
 
-    invariant every done in 0..index { was_tried(digests[done].to) }
+    invariant every done in 0..index { was_tried(mails[done].to[0].address) }
     invariant sent == index or any deliver returned delivery { delivery is not :sent }
     invariant if sent == index {
-      every done in 0..index { was_accepted(digests[done]) }
+      every done in 0..index { was_accepted(mails[done]) }
     }
 
-    to = digest.to.as_str()
-    match deliver(relay, to_mail(digest, context)) {
+    to = recipient(message)
+    match deliver(relay, message) {
       :sent => {
-        prove was_accepted(digest)  // This makes the proof much quicker.
+        prove was_accepted(message)  // This makes the proof much quicker.
         Console.print("sent to {to}")
         sent += 1
       }
@@ -460,14 +455,16 @@ fn send_all(relay: mail.Relay, digests: [Digest], context: Context) -> Bool {
       :unknown(reason) => warn("may or may not have been sent to {to}: {reason}")
       :relay_failed(reason) => {
         // Trying the rest could take hours, and a wrong password could lock the account.
-        for unsent in digests[index..] { warn("not sent to {unsent.to.as_str()}: {reason}") }
+        for unsent in mails[index..] { warn("not sent to {recipient(unsent)}: {reason}") }
         break
       }
     }
   }
 
-  sent == digests.size
+  sent == mails.size
 }
+
+fn recipient(message: smtp.Mail) -> Str { message.to[0].address.as_str() }
 
 fn warn(message: Str) {
   claim any Log.line(line) returned _ { line == "partial-digest: {system.unquoted_line(message)}" }
