@@ -1,5 +1,5 @@
 // The command: it reads the roster and the logs, tells the engineer what's wrong with them, and
-// delivers the digests.
+// delivers the digests and any summary.
 part claim_terms
 
 import cli
@@ -15,9 +15,10 @@ import ./mailbox { may_replace, save_mailbox }
 import ./modems { Modem, Modems, is_last_known }
 import ./nodes { NodeReport, Plant, nodes_with_reduced, report_events, report_on }
 import ./relay { deliver, did_the_relay_fail_everyone, open_relay }
-import ./roster { Assignment, identity, unrostered_nodes }
+import ./roster { Assignment, identity, is_technician, unrostered_nodes }
 import ./state_file { read_state, save_state }
-import ./wording { Context, carries, shows, to_mail }
+import ./summary { plan_summary }
+import ./wording { Context, carries, shows, summary_mail, to_mail }
 
 // Mails each field technician a digest of the modems on their nodes that have reduced bonding.
 // It sends through the relay whose HOST:PORT is in the variable SMTP. If the relay needs a login,
@@ -26,6 +27,7 @@ data Options {
   logs: LogFiles,      // the modem event logs
   roster: cli.File,    // CSV with the columns node and email
   sender: Text,        // the address that the digests come from
+  supervisor: Text?,   // also mail this address a summary of the nodes with reduced modems
   state: cli.File?,    // remember every modem in this file, from one run to the next
   dry_run: cli.File?,  // write the digests to this mailbox file, and mail nobody
   save: Bool,          // save the state file even in a dry run
@@ -41,6 +43,7 @@ Options is cli.Cli {
   logs as "LOG",
   roster as "--roster FILE",
   sender as "--from ADDRESS",
+  supervisor as "--supervisor ADDRESS",
   state as "--state FILE",
   dry_run as "--dry-run MBOX",
   now as "--now TIME"
@@ -211,7 +214,7 @@ fn run(options: Options) -> Outcome {
   claim before deliver(_, _) { were_missing_nodes_reported() }
   claim before deliver(_, _) { were_flawed_files_reported() }
 
-  for option in ["--roster", "--state"] {
+  for option in ["--roster", "--state", "--supervisor"] {
     if is_repeated(option) {
       fail InputError { message: "{option} can be given only once" }
     }
@@ -219,6 +222,7 @@ fn run(options: Options) -> Outcome {
 
   sender = smtp.Address.parse(options.sender)
     else fail InputError { message: "--from has to be an email address" }
+  supervisor = parse_supervisor(options.supervisor)
   assignments = read_roster(options.roster)
   now = options.now else Clock.now()
   state = read_state(options.state, options.dry_run, now)
@@ -245,7 +249,11 @@ fn run(options: Options) -> Outcome {
 
   prove every node in skipped_nodes { is_rostered(node, assignments) or unrostered.has(node) }
 
-  warnings = warnings_about(unrostered, logs.files, logs.skipped_lines, state.missing_file)
+  // A technician may get only one mail, and only about their own nodes.
+  is_summary_left_out = supervisor is some(address) and is_technician(address, assignments)
+  warnings = warnings_about(
+    unrostered, logs.files, logs.skipped_lines, state.missing_file, is_summary_left_out,
+  )
   for index, warning in warnings {
     invariant every done in 0..index { was_warned(warnings[done]) }
 
@@ -283,7 +291,11 @@ fn run(options: Options) -> Outcome {
     any digest in digests { covers(digest, row, events, remembered) }
   }
 
-  mails = digests.map(digest => to_mail(digest, context))
+  var mails = digests.map(digest => to_mail(digest, context))
+  if supervisor is some(address) and not is_summary_left_out {
+    mails.push(summary_mail(plan_summary(address, assignments, plant.reports), context))
+  }
+
   prove every message in mails { is_made_for(options, message) }
 
   is_delivered = if options.dry_run is some(file) {
@@ -292,11 +304,11 @@ fn run(options: Options) -> Outcome {
       return :not_all_delivered
     }
 
-    write_dry_run(file, mails)
+    write_dry_run(file, mails, digests.size)
   } else {
     relay = open_relay(options.no_tls)
     if not remember(options.state, state.snapshot, plant) { return :not_all_delivered }
-    send_all(relay, mails)
+    send_all(relay, mails, digests.size)
   }
 
   prove if is_delivered {
@@ -315,11 +327,21 @@ fn is_repeated(option: Str) -> Bool {
   options.count(word => word == option or word.starts_with("{option}=")) > 1
 }
 
+fn parse_supervisor(option: Text?) -> smtp.Address? {
+  text = try option
+  smtp.Address.parse(text)
+    else fail InputError { message: "--supervisor has to be an email address" }
+}
+
+const left_out_warning =
+  "the summary is left out, since --supervisor names a technician, who may get only their digest"
+
 fn warnings_about(
   unrostered: Set<Node>,
   files: [LogFile],
   skipped_lines: Size,
   missing_state: Text?,
+  is_summary_left_out: Bool,
 ) -> List<Text> {
   claim every node in unrostered {
     result.has("node {node} is in the logs but not in the roster")
@@ -358,6 +380,7 @@ fn warnings_about(
     warnings.push("the state file {name} doesn't exist, so this run is starting afresh")
   }
 
+  if is_summary_left_out { warnings.push(left_out_warning) }
   warnings
 }
 
@@ -394,8 +417,8 @@ fn check_mailbox(file: cli.File) {
   }
 }
 
-// Returns whether the mailbox was written.
-fn write_dry_run(file: cli.File, mails: [smtp.Mail]) -> Bool {
+// Returns whether the mailbox was written. A mail that follows the digests is the summary.
+fn write_dry_run(file: cli.File, mails: [smtp.Mail], digest_count: Size) -> Bool {
   claim if result {
     any save_mailbox(_, saved, _) returned _ { identical(saved, mails) }
   }
@@ -414,13 +437,15 @@ fn write_dry_run(file: cli.File, mails: [smtp.Mail]) -> Bool {
     return false
   }
 
-  Console.print("wrote {mails.size.with_noun("digest", "digests")} to {file.text()}")
+  and_summary = if mails.size > digest_count { " and 1 summary" } else { "" }
+  Console.print("wrote {digest_count.with_noun("digest", "digests")}{and_summary} to {file.text()}")
   true
 }
 
 // Returns whether the relay accepted every mail. Each result is printed as it comes, so that the
-// engineer knows who has been mailed even if the run is interrupted.
-fn send_all(relay: mail.Relay, mails: [smtp.Mail]) -> Bool {
+// engineer knows who has been mailed even if the run is interrupted. A mail that follows the
+// digests is the summary.
+fn send_all(relay: mail.Relay, mails: [smtp.Mail], digest_count: Size) -> Bool {
   proved require is_one_for_each_address(mails)
   claim if result {
     every message in mails { was_accepted(message) }
@@ -448,7 +473,7 @@ fn send_all(relay: mail.Relay, mails: [smtp.Mail]) -> Bool {
     match deliver(relay, message) {
       :sent => {
         prove was_accepted(message)  // This makes the proof much quicker.
-        Console.print("sent to {to}")
+        Console.print(if index < digest_count { "sent to {to}" } else { "sent summary to {to}" })
         sent += 1
       }
       :not_sent(reason) => warn("not sent to {to}: {reason}")

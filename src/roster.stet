@@ -49,6 +49,10 @@ pub proof fn only_case_is_ignored(a: smtp.Address, b: smtp.Address) {
   claim (identity(a) == identity(b)) == a.as_str().equals_no_case_ascii(b.as_str())
 }
 
+pub fn is_technician(address: smtp.Address, assignments: [Assignment]) -> Bool {
+  assignments.any(row => identity(row.address) == identity(address))
+}
+
 // Returns the technicians by their `identity`, in the order that the roster first names them.
 pub fn technicians_of(assignments: [Assignment]) -> Map<Text, Technician> {
   claim every id, technician in result { id == identity(technician.address) }
