@@ -510,12 +510,15 @@ test "whatever fails, nobody gets two mails, and a mail that's reported has arri
     with scenarios {
   with_tool(() => {
     since = checkpoint()
-    result = simulate(() => send())
+    has_summary = each(false, true)
+    result = simulate(() => run_command("{usual} {if has_summary { to_sue } else { "" }} day.log"))
     wait(1h)
-    for address in ["ann@x.example", "bo@x.example"] {
+    var addresses: List<Text> = ["ann@x.example", "bo@x.example"]
+    if has_summary { addresses.push("sue@x.example") }
+    for address in addresses {
       copies = bodies_for(since, address).size
       expect copies <= 1
-      if result.exit_code == 0 or result.stdout.contains("sent to {address}") { expect copies == 1 }
+      if result.exit_code == 0 or result.stdout.contains(" to {address}") { expect copies == 1 }
       if result.stderr.contains("not sent to {address}") { expect copies == 0 }
 
       // The engineer can tell whom a second run has to mail.
@@ -571,11 +574,11 @@ fn check_against_model(day: Day) {
   with_tool(() => {
     write_file("roster.csv", day.roster())
     for (name, text) in day.log_files() { write_file(name, text) }
-    logs = day.log_files().map(log => log.0).join(" ")
+    arguments = day.arguments()
     warnings = day.expected_warnings()
     exit_code = if day.is_refused() { 2 } else if warnings.is_empty() { 0 } else { 1 }
 
-    dry = dry_run(logs)
+    dry = dry_run(arguments)
     expect dry.exit_code == exit_code and dry.stderr == warnings
     if day.is_refused() {
       expect read_file("out.mbox") is none
@@ -584,10 +587,10 @@ fn check_against_model(day: Day) {
     }
 
     since = checkpoint()
-    real = run_command("{usual} {logs}")
+    real = run_command("{usual} {arguments}")
     expect real.exit_code == exit_code and real.stderr == warnings
     expect sent_letters(since) == day.expected_mails()
-    expect real.stdout == day.expected_mails().map(letter => "sent to {letter.to}\n").join("")
+    expect real.stdout == day.expected_receipts()
   })
 }
 
@@ -913,15 +916,15 @@ fn check_nights_against_model(nights: [(Day, Bool)]) {
     for (day, is_sent) in nights {
       write_file("roster.csv", day.roster())
       for (name, text) in day.log_files() { write_file(name, text) }
-      logs = day.log_files().map(log => log.0).join(" ")
+      arguments = day.arguments()
       mails = day.expected_mails(memory)
 
       before = read_file_bytes("plant.state")
-      trial = dry_run("--state plant.state {logs}")
+      trial = dry_run("--state plant.state {arguments}")
       expect trial.stderr == day.expected_warnings(memory, is_afresh: before is none)
       expect read_file_bytes("plant.state") == before
       if day.is_refused() {
-        expect trial.exit_code == 2 and dry_run("{saving} {logs}") == trial
+        expect trial.exit_code == 2 and dry_run("{saving} {arguments}") == trial
         expect read_file_bytes("plant.state") == before
         continue
       }
@@ -931,7 +934,7 @@ fn check_nights_against_model(nights: [(Day, Bool)]) {
         warnings = day.expected_warnings(memory, is_afresh: memory.readings.is_empty())
         memory = memory.after(day)
         since = checkpoint()
-        result = if is_sent { send_with_state(logs) } else { dry_run("{saving} {logs}") }
+        result = if is_sent { send_with_state(arguments) } else { dry_run("{saving} {arguments}") }
         expect result.exit_code == (if warnings.is_empty() { 0 } else { 1 })
         expect result.stderr == warnings and result.stdout.starts_with(memory.expected_summary())
         expect (if is_sent { sent_letters(since) } else { saved_letters() }) == mails

@@ -9,7 +9,7 @@ const ages: List<Int> = [
   82_800_001, 36_330_000, 3_600_000, 3_599_999, 60_000, 59_999, 1, 0, -1,
 ]
 
-// These are in the order that warnings have. The last is longer than a mail's line.
+// These are in the order of their bytes. The last is longer than a mail's line.
 const node_names: List<Text> = ["N1", "N10", "N2", "n1", "Łódź=2E{".".repeat(80)}"]
 
 type Time = Int where 0 <= it < ages.size
@@ -56,8 +56,11 @@ data LogFile { lines: List<Line>, has_cr_lf: Bool, has_final_newline: Bool }
 type LogFiles = List<LogFile> where 1 <= it.size <= 3
 data Row { node: NodeId, technician: Small, is_upper_case: Bool }
 
+// An outsider is in no roster. The other has a technician's address, whom the roster may name.
+type Supervisor = outsider | technician(Small)
+
 // All that a run reads.
-pub data Day { logs: LogFiles, rows: List<Row> }
+pub data Day { logs: LogFiles, rows: List<Row>, supervisor: Supervisor? }
 
 // What a state file stands for: the readings of earlier runs, without those that were ignored.
 pub data Memory { readings: List<Reading> = [] }
@@ -85,7 +88,8 @@ pub fn busy_day(seed: u32) -> Day {
     })
   }
 
-  Day { logs, rows }
+  supervisors: List<Supervisor?> = [none, :outsider, :technician(rng.below(3))]
+  Day { logs, rows, supervisor: supervisors[rng.below(3)] }
 }
 
 fn random_line(edit rng: random.Rng, modem_count: Int, max_count: Int) -> Line {
@@ -110,6 +114,23 @@ fn random_line(edit rng: random.Rng, modem_count: Int, max_count: Int) -> Line {
 // The name and the text of each log, in the order that they're given. That isn't alphabetical.
 pub fn Day.log_files(self) -> List<(Text, Text)> {
   List.filled_by(@logs.size, index => (log_name(index), @logs[index].written()))
+}
+
+// The logs' names, and any --supervisor.
+pub fn Day.arguments(self) -> Text {
+  logs = @log_files().map(log => log.0).join(" ")
+  if @supervisor is some(supervisor) { "--supervisor {supervisor.address()} {logs}" } else { logs }
+}
+
+fn Supervisor.address(self) -> Text {
+  match self {
+    :outsider => "sue@x.example"
+    :technician(number) => "t{number}@X.example"
+  }
+}
+
+fn Day.is_supervisor_rostered(self) -> Bool {
+  @supervisor is some(:technician(number)) and @rows.any(row => row.technician == number)
 }
 
 pub fn Day.roster(self) -> Text {
@@ -271,6 +292,11 @@ pub fn Day.expected_warnings(self, memory: Memory = Memory {}, is_afresh: Bool =
     text.add("so this run is starting afresh\n")
   }
 
+  if @is_supervisor_rostered() {
+    text.add("partial-digest: the summary is left out, since --supervisor names a technician, ")
+    text.add("who may get only their digest\n")
+  }
+
   if @is_refused() and @damaged_count() > 0 {
     text.add("partial-digest: no line of the logs could be read\n")
   } else if @is_refused() {
@@ -287,12 +313,7 @@ pub fn Day.expected_mails(self, memory: Memory = Memory {}) -> List<Letter> {
   var mails = List<Letter>()
   for index, first in @rows {
     if @rows[..index].any(row => row.technician == first.technician) { continue }
-    var nodes = List<Int>(), body = "Modems on reduced bonding at 2027-01-06 23:00 UTC\n"
-    if @damaged_count() > 0 {
-      lines = counted(@damaged_count(), "log line")
-      body.add("This may be incomplete, because {lines} couldn't be read.\n")
-    }
-
+    var nodes = List<Int>(), body = @expected_opening()
     for row in @rows {
       if row.technician == first.technician { _ = nodes.push_unique(row.node) }
     }
@@ -304,7 +325,45 @@ pub fn Day.expected_mails(self, memory: Memory = Memory {}) -> List<Letter> {
     mails.push(Letter { to: first.address(), subject, body })
   }
 
+  if @supervisor is some(supervisor) and not @is_supervisor_rostered() {
+    mails.push(@summary_for(supervisor, histories))
+  }
+
   mails
+}
+
+// What that run prints as it sends them.
+pub fn Day.expected_receipts(self) -> Text {
+  @expected_mails()
+    .map(letter => {
+      is_digest = @rows.any(row => row.address() == letter.to)
+      if is_digest { "sent to {letter.to}\n" } else { "sent summary to {letter.to}\n" }
+    })
+    .join("")
+}
+
+fn Day.expected_opening(self) -> Text {
+  opening = "Modems on reduced bonding at 2027-01-06 23:00 UTC\n"
+  if @damaged_count() == 0 { return opening }
+  lines = counted(@damaged_count(), "log line")
+  "{opening}This may be incomplete, because {lines} couldn't be read.\n"
+}
+
+fn Day.summary_for(self, supervisor: Supervisor, histories: [List<Reading>]) -> Letter {
+  reduced = histories.map(latest).filter(last => last.is_reduced())
+  var body = "{@expected_opening()}\n"
+  if reduced.is_empty() { body.add("No node has a reduced modem.\n") }
+  for count in reverse 1..=reduced.size {
+    for node in 0..node_names.size {
+      if reduced.count(last => last.node == node) != count { continue }
+      body.add(expected_section(histories, node).lines()[0])
+      body.add(if @rows.any(row => row.node == node) { "\n" } else { " (not in the roster)\n" })
+    }
+  }
+
+  subject =
+    "Partial service summary 2027-01-06: {counted(reduced.size, "modem")} on reduced bonding"
+  Letter { to: supervisor.address(), subject, body }
 }
 
 // Each modem's readings, by their time and then as they're written.

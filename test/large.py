@@ -36,7 +36,8 @@ with open("day.log", "w") as log:
         )
 
 options = "--roster roster.csv --from noc@x.example --now 2027-01-06T23:00:00Z --dry-run out.mbox"
-subprocess.run([os.environ["PROGRAM"], *options.split(), "day.log"], check=True, timeout=300)
+command = [os.environ["PROGRAM"], *options.split(), "--supervisor", "sue@x.example", "day.log"]
+subprocess.run(command, check=True, timeout=300)
 
 on_node = collections.defaultdict(list)
 for modem in range(STORM.stop):
@@ -56,9 +57,19 @@ def expected_section(node):
         yield f"  {mac}  29/32  for {hours}h {minutes:02}m  lost 1, 2, 3"
 
 
-mails = list(mailbox.mbox("out.mbox"))
+*mails, summary = mailbox.mbox("out.mbox")
 assert [mail["To"] for mail in mails] == [f"t{number}@x.example" for number in range(TECHNICIANS)]
 for number, mail in enumerate(mails):
     nodes = range(number, NODES, TECHNICIANS)
     expected = [line for node in nodes for line in expected_section(node)]
     assert mail.get_payload(decode=True).decode().splitlines()[1:] == expected, mail["To"]
+
+# The summary has the digests' own headings.
+lines = [line for mail in mails for line in mail.get_payload(decode=True).decode().splitlines()]
+headings = [line for line in lines if line.startswith("Node ")]
+ranked = sorted((-int(line.split()[2]), line.split(":")[0], line) for line in headings)
+expected = [line for count, _, line in ranked if count != 0]
+assert summary["To"] == "sue@x.example"
+assert summary.get_payload(decode=True).decode().splitlines()[2:] == expected
+total = sum(line.startswith("  ") for line in lines)
+assert f" 2027-01-06: {total:,} modems " in summary["Subject"], summary["Subject"]

@@ -119,6 +119,26 @@ def one_failure_costs_only_its_own_mail():
     assert "00:1a:2b:3c:4d:5e  31/32  for 15h 00m  lost 17" in relay.mails[-1].get_content()
 
 
+def the_summary_is_tried_and_reported_like_a_digest():
+    def run_with(technician, supervisor):
+        relay = Relay()
+        option = f"--supervisor={supervisor}@x.example"
+        return relay, run([technician], "--no-tls", option, SMTP=relay.address)
+
+    relay, result = run_with("unknown", "busy")
+    assert result.returncode == 3 and result.stdout == "sent summary to busy@x.example\n", result
+    assert relay.attempts == ["unknown", "busy", "busy"], relay.attempts
+    (summary,) = relay.mails
+    assert summary["From"] == "noc@x.example" and summary["Auto-Submitted"] == "auto-generated"
+    assert text_of(summary).endswith("\n\nNode N1: 1 reduced, 0 offline, of 1 modem in the logs\n")
+
+    for name, report in [("unknown", "not sent"), ("cut", "may or may not have been sent")]:
+        relay, result = run_with("ann", name)
+        assert result.returncode == 3 and result.stdout == "sent to ann@x.example\n", result
+        assert result.stderr.startswith(f"partial-digest: {report} to {name}@x.example: "), result
+        assert relay.attempts == ["ann", name], relay.attempts
+
+
 def a_recipient_who_needs_a_login_does_not_stop_the_others():
     relay = Relay()
     result = run(["ann", "outsider", "cy"], "--no-tls", SMTP=relay.address)
@@ -240,6 +260,7 @@ def a_closed_output_pipe_ends_the_run():
 with open("day.log", "w") as log:
     log.write("2027-01-06T08:00:00Z N1 00:1a:2b:3c:4d:5e 31/32 lost 17\n")
 one_failure_costs_only_its_own_mail()
+the_summary_is_tried_and_reported_like_a_digest()
 a_recipient_who_needs_a_login_does_not_stop_the_others()
 a_relay_that_needs_a_login_for_any_mail_is_asked_once()
 tls_is_required_unless_turned_off()
