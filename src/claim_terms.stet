@@ -1,26 +1,34 @@
 // The terms that main's claims are written in.
 part of main
 
-// True if the mail was made from all of the rows, events and remembered modems that were read, and
-// from nothing else.
-spec fn is_from_the_inputs(message: smtp.Mail) -> Bool {
-  any cli.read<Options> returned options { is_made_for(options, message) }
+spec fn was_made(message: smtp.Mail) -> Bool {
+  any make_mails returned mails {
+    any made in mails { identical(made, message) }
+  }
 }
 
-spec fn is_made_for(options: Options, message: smtp.Mail) -> Bool {
+// True if these were made from all of the rows, events and remembered modems that were read, and
+// from nothing else. The summary has the same reports as the digests, so their counts agree.
+spec fn are_made_for(
+  options: Options,
+  digests: [Digest],
+  summary: Summary?,
+  context: Context,
+) -> Bool {
   any read_roster(file) returned rows {
     identical(file, options.roster) and any read_logs(files, _) returned logs {
-      identical(files, options.logs) and any to_mail(digest, context) returned made {
-        identical(message, made)
-          and context.skipped_lines == logs.skipped_lines
-          and context.sender.as_str() == options.sender
-          and (options.now is none or options.now == context.now)
-          and (any read_state(state_file, _, _) returned _ { identical(state_file, options.state) })
-          and any report_events returned plant {
-            is_from_what_was_read(plant, context.now)
-              and any planned in plan_digests(rows, plant.reports) { identical(planned, digest) }
-          }
-      }
+      identical(files, options.logs)
+        and context.skipped_lines == logs.skipped_lines
+        and context.sender.as_str() == options.sender
+        and (options.now is none or options.now == context.now)
+        and (any read_state(state_file, _, _) returned _ { identical(state_file, options.state) })
+        and any report_events returned plant {
+          is_from_what_was_read(plant, context.now)
+            and identical(digests, plan_digests(rows, plant.reports))
+            and if summary is some(planned) {
+              identical(planned, plan_summary(planned.to, rows, plant.reports))
+            }
+        }
     }
   }
 }
@@ -75,16 +83,37 @@ spec fn was_accepted(message: smtp.Mail) -> Bool {
   any mail.send(_, sent, _) returned :accepted(_) { identical(sent, message) }
 }
 
-// True if the mail library was given a mail for each row's technician, whatever came of it.
-spec fn was_everyone_tried() -> Bool {
-  any read_roster returned rows {
-    every row in rows { was_tried(row.address) }
+spec fn was_summary_delivered() -> Bool {
+  any summary_mail returned message {
+    was_accepted(message) or any save_mailbox(_, mails, _) returned _ {
+      any saved in mails { identical(saved, message) }
+    }
   }
 }
 
-spec fn was_tried(technician: smtp.Address) -> Bool {
+spec fn was_summary_left_out(options: Options) -> Bool {
+  was_warned(left_out_warning) and any read_roster returned rows {
+    options.supervisor is some(address) and is_in_roster(address, rows)
+  }
+}
+
+spec fn is_in_roster(address: Str, rows: [Assignment]) -> Bool {
+  any row in rows { identity(row.address) == address.lower_ascii() }
+}
+
+// True if the mail library was given a mail for each row's technician, and any summary, whatever
+// came of them.
+spec fn was_everyone_tried() -> Bool {
+  (any read_roster returned rows {
+    every row in rows { was_tried(row.address) }
+  })
+    and (not summary_mail returned _
+      or any summary_mail(summary, _) returned _ { was_tried(summary.to) })
+}
+
+spec fn was_tried(address: smtp.Address) -> Bool {
   any mail.send(_, message, _) returned _ {
-    message.to.size == 1 and identity(message.to[0].address) == identity(technician)
+    message.to.size == 1 and identity(message.to[0].address) == identity(address)
   }
 }
 
@@ -231,6 +260,7 @@ spec fn did_a_delivery_fail() -> Bool {
 spec fn was_something_refused(options: Options) -> Bool {
   is_repeated returned true
     or smtp.Address.parse(options.sender) is none
+    or (options.supervisor is some(address) and smtp.Address.parse(address) is none)
     or read_roster failed _
     or read_state failed _
     or read_logs failed _

@@ -13,6 +13,11 @@ pub fn plan_digests(assignments: [Assignment], reports: Map<Node, NodeReport>) -
   // Nobody gets two.
   claim has_distinct_recipients(result)
 
+  // Nobody outside the roster gets one.
+  claim every digest in result {
+    assignments.any(row => identity(row.address) == identity(digest.to))
+  }
+
   // Nobody misses one of their nodes.
   claim every row in assignments {
     any digest in result {
@@ -33,7 +38,7 @@ pub fn plan_digests(assignments: [Assignment], reports: Map<Node, NodeReport>) -
   technicians_of(assignments).map((_, technician) => digest_for(technician, reports))
 }
 
-spec fn has_distinct_recipients(digests: [Digest]) -> Bool {
+pub spec fn has_distinct_recipients(digests: [Digest]) -> Bool {
   every i in 0..digests.size {
     every j in 0..i { identity(digests[j].to) != identity(digests[i].to) }
   }

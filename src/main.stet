@@ -8,7 +8,7 @@ import io
 import smtp
 import system
 import server/mail
-import ./digests { Digest, plan_digests }
+import ./digests { Digest, has_distinct_recipients, plan_digests }
 import ./events { Event, Node }
 import ./inputs { InputError, LogFile, read_logs, read_roster }
 import ./mailbox { may_replace, save_mailbox }
@@ -17,7 +17,7 @@ import ./nodes { NodeReport, Plant, nodes_with_reduced, report_events, report_on
 import ./relay { deliver, did_the_relay_fail_everyone, open_relay }
 import ./roster { Assignment, identity, is_technician, unrostered_nodes }
 import ./state_file { read_state, save_state }
-import ./summary { plan_summary }
+import ./summary { Summary, plan_summary }
 import ./wording { Context, carries, shows, summary_mail, to_mail }
 
 // Mails each field technician a digest of the modems on their nodes that have reduced bonding.
@@ -56,12 +56,16 @@ table Outcome             | exit_code: u8 {
   not_all_delivered       | 3
 }
 
-// Each mail that's sent or written is a digest of the roster, the logs and the state file that
-// the command names.
-claim before mail.send(_, message, _) { is_from_the_inputs(message) }
+// Each mail that's sent or written is a digest or a summary of the roster, the logs and the state
+// file that the command names.
+claim before mail.send(_, message, _) { was_made(message) }
 
 claim before save_mailbox(_, mails, _) {
-  every message in mails { is_from_the_inputs(message) }
+  every message in mails { was_made(message) }
+}
+
+claim before make_mails(digests, summary, context) {
+  any cli.read<Options> returned options { are_made_for(options, digests, summary, context) }
 }
 
 // Logs with no usable event would say that all is well, so no mail comes of them.
@@ -81,7 +85,14 @@ claim before to_mail(_, context) {
   }
 }
 
-// No technician gets two mails.
+// A summary shows every node, so it's only for the address that the command names, and never for a
+// technician.
+claim before summary_mail(summary, _) {
+  (any cli.read<Options> returned options { options.supervisor == summary.to.as_str() })
+    and every read_roster returned rows { not is_in_roster(summary.to.as_str(), rows) }
+}
+
+// Nobody gets two mails.
 claim before deliver(_, message) {
   message.to.size == 1
     and message.cc.is_empty()
@@ -158,6 +169,15 @@ fn main() -> u8 {
   // Exit code 0 or 1 means that every technician's digest was accepted or written.
   claim if result <= 1 { cli.read<Options> failed _ or was_everyone_served() }
 
+  // So was any summary, unless the supervisor is a technician, which is reported and gives 1.
+  claim if result <= 1 {
+    cli.read<Options> failed _ or any cli.read<Options> returned options {
+      options.supervisor is none
+        or was_summary_delivered()
+        or (result == 1 and was_summary_left_out(options))
+    }
+  }
+
   // Once the inputs have been read, missing nodes and flawed files are reported, whatever follows.
   claim not read_logs returned _ or were_missing_nodes_reported()
   claim not read_logs returned _ or were_flawed_files_reported()
@@ -182,7 +202,7 @@ fn main() -> u8 {
   // Exit code 3 means that a delivery really went wrong.
   claim if result == 3 { cli.read<Options> failed _ or did_a_delivery_fail() }
 
-  // Trouble with one technician's mail never costs another theirs.
+  // Trouble with one person's mail never costs another theirs.
   claim not open_relay returned _
     or did_saving_fail()
     or was_everyone_tried()
@@ -199,6 +219,11 @@ fn main() -> u8 {
 
 fn run(options: Options) -> Outcome {
   claim if succeeds and result.exit_code <= 1 { was_everyone_served() }
+  claim if succeeds and result.exit_code <= 1 and options.supervisor is not none {
+    was_summary_delivered()
+      or (result is :delivered_with_warnings and was_summary_left_out(options))
+  }
+
   claim not read_logs returned _ or were_missing_nodes_reported()
   claim not read_logs returned _ or were_flawed_files_reported()
   claim if succeeds and result is :delivered { were_inputs_sound() }
@@ -275,6 +300,7 @@ fn run(options: Options) -> Outcome {
 
   prove were_missing_nodes_reported()
   prove were_flawed_files_reported()
+  prove if is_summary_left_out { was_summary_left_out(options) and not warnings.is_empty() }
   prove if warnings.is_empty() { unrostered.is_empty() }
   prove if warnings.is_empty() { were_inputs_sound() }
 
@@ -291,12 +317,23 @@ fn run(options: Options) -> Outcome {
     any digest in digests { covers(digest, row, events, remembered) }
   }
 
-  var mails = digests.map(digest => to_mail(digest, context))
-  if supervisor is some(address) and not is_summary_left_out {
-    mails.push(summary_mail(plan_summary(address, assignments, plant.reports), context))
+  summary: Summary? = if supervisor is some(address) and not is_summary_left_out {
+    plan_summary(address, assignments, plant.reports)
+  } else {
+    none
   }
 
-  prove every message in mails { is_made_for(options, message) }
+  prove are_made_for(options, digests, summary, context)
+  mails = make_mails(digests, summary, context)
+  prove every row in assignments {
+    any message in mails { serves(message, row, events, remembered) }
+  }
+
+  prove every row in assignments {
+    any message in mails {
+      message.to.size == 1 and identity(message.to[0].address) == identity(row.address)
+    }
+  }
 
   is_delivered = if options.dry_run is some(file) {
     check_mailbox(file)
@@ -311,10 +348,17 @@ fn run(options: Options) -> Outcome {
     send_all(relay, mails, digests.size)
   }
 
+  prove if options.dry_run is none and not did_the_relay_fail_everyone() {
+    every row in assignments { was_tried(row.address) }
+  }
+
+  prove if options.dry_run is none and not did_the_relay_fail_everyone() { was_everyone_tried() }
+  prove if options.dry_run is not none { not open_relay returned _ }
   prove if is_delivered {
     every row in assignments { was_served(row, events, remembered) }
   }
 
+  prove if is_delivered and summary is not none { was_summary_delivered() }
   if not is_delivered { return :not_all_delivered }
   if warnings.is_empty() { :delivered } else { :delivered_with_warnings }
 }
@@ -360,6 +404,7 @@ fn warnings_about(
   }
 
   claim if skipped_lines > 0 { not result.is_empty() }
+  claim if is_summary_left_out { result.has(left_out_warning) }
   claim if missing_state is some(name) {
     result.has("the state file {name} doesn't exist, so this run is starting afresh")
   }
@@ -382,6 +427,48 @@ fn warnings_about(
 
   if is_summary_left_out { warnings.push(left_out_warning) }
   warnings
+}
+
+// Returns the mails in the order that they're delivered, which has any summary last.
+fn make_mails(digests: [Digest], summary: Summary?, context: Context) -> List<smtp.Mail> {
+  proved require has_distinct_recipients(digests)
+  proved require if summary is some(planned) {
+    every digest in digests { identity(digest.to) != identity(planned.to) }
+  }
+
+  claim is_one_for_each_address(result)
+  claim every digest in digests {
+    any message in result { carries(message, digest) }
+  }
+
+  claim every message in result {
+    (any to_mail(digest, used) returned made {
+      identical(message, made)
+        and identical(used, context)
+        and any given in digests { identical(given, digest) }
+    })
+      or any summary_mail(planned, used) returned made {
+        identical(message, made)
+          and identical(used, context)
+          and summary is some(given)
+          and identical(given, planned)
+      }
+  }
+
+  claim (summary is not none) == summary_mail returned _
+  claim if summary is some(planned) {
+    any summary_mail(given, _) returned made {
+      identical(given, planned)
+        and made.to.size == 1
+        and made.to[0].address == planned.to
+        and result.size > 0
+        and identical(result[result.size - 1], made)
+    }
+  }
+
+  var mails = digests.map(digest => to_mail(digest, context))
+  if summary is some(planned) { mails.push(summary_mail(planned, context)) }
+  mails
 }
 
 // Saves the state, if there's a file for it. Returns whether the digests may be delivered.

@@ -56,6 +56,7 @@ pub fn is_technician(address: smtp.Address, assignments: [Assignment]) -> Bool {
 // Returns the technicians by their `identity`, in the order that the roster first names them.
 pub fn technicians_of(assignments: [Assignment]) -> Map<Text, Technician> {
   claim every id, technician in result { id == identity(technician.address) }
+  claim every id, _ in result { assignments.any(row => identity(row.address) == id) }
 
   // A technician has the nodes that the roster gives them, and no others.
   claim every row in assignments {

@@ -23,6 +23,16 @@ pub fn to_mail(digest: Digest, context: Context) -> smtp.Mail {
 }
 
 pub fn summary_mail(summary: Summary, context: Context) -> smtp.Mail {
+  claim result.to.size == 1 and result.to[0].address == summary.to
+  claim result.cc.is_empty() and result.bcc.is_empty()
+  claim result.sender.address == context.sender
+  claim result.text == summary_text(summary, context)
+
+  // The subject's total is the sum of the reduced counts that the headings give.
+  spec sum = summary.entries.sum(entry => entry.section.report.reduced.size)
+  claim Int.of(sum) is some(count)
+    and result.subject.ends_with(": {modems(count)} on reduced bonding")
+
   total = summary.entries.sum(entry => entry.reduced_count())
   subject = "Partial service summary {time.date(context.now)}: {modems(total)} on reduced bonding"
   new_mail(context.sender, summary.to, subject, summary_body(summary, context))
@@ -56,6 +66,22 @@ spec fn section_text(section: Section, now: Moment) -> [u8] {
     + longest_first(section.report.reduced).flat_map(modem => modem_line(modem, now).bytes)
 }
 
+// The whole text of a summary. Each node has one line, which is its heading in a digest.
+spec fn summary_text(summary: Summary, context: Context) -> [u8] {
+  opening(context).bytes
+    + "\n".bytes
+    + if summary.entries.is_empty() {
+      "No node has a reduced modem.\n".bytes
+    } else {
+      summary.entries.flat_map(entry => entry_text(entry))
+    }
+}
+
+spec fn entry_text(entry: Entry) -> [u8] {
+  node_heading(entry.section).bytes
+    + if entry.is_rostered { "\n".bytes } else { " (not in the roster)\n".bytes }
+}
+
 // True if the mail goes to the digest's technician, and shows every modem that it lists.
 pub spec fn carries(message: smtp.Mail, digest: Digest) -> Bool {
   opaque
@@ -81,13 +107,23 @@ fn body(digest: Digest, context: Context) -> Text {
 }
 
 fn summary_body(summary: Summary, context: Context) -> Text {
+  claim result == summary_text(summary, context)
+
   var text = "{opening(context)}\n"
-  if summary.entries.is_empty() { text.add("No node has a reduced modem.\n") }
-  for entry in summary.entries { text.add(summary_line(entry)) }
+  if summary.entries.is_empty() { return "{text}No node has a reduced modem.\n" }
+  spec start = text.bytes
+  for index, entry in summary.entries {
+    invariant text == start + summary.entries[..index].flat_map(done => entry_text(done))
+
+    text.add(summary_line(entry))
+  }
+
   text
 }
 
 fn summary_line(entry: Entry) -> Text {
+  claim result == entry_text(entry)
+
   "{node_heading(entry.section)}{if entry.is_rostered { "" } else { " (not in the roster)" }}\n"
 }
 
