@@ -348,6 +348,7 @@ fn run(options: Options) -> Outcome {
     send_all(relay, mails, digests.size)
   }
 
+  // These steps go from the mails that were tried or delivered back to the people they're for.
   prove if options.dry_run is none and not did_the_relay_fail_everyone() {
     every row in assignments { was_tried(row.address) }
   }
@@ -437,6 +438,8 @@ fn make_mails(digests: [Digest], summary: Summary?, context: Context) -> List<sm
   }
 
   claim is_one_for_each_address(result)
+
+  // Nothing that's given is left out, and nothing else is added.
   claim every digest in digests {
     any message in result { carries(message, digest) }
   }

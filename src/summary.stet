@@ -41,10 +41,8 @@ pub fn plan_summary(
     is_rostered: rostered.has(node),
   })
 
-  spec unranked = entries
-  prove unranked.all_distinct(entry => entry.section.node)
+  prove entries.all_distinct(entry => entry.section.node)
   ranked = entries.sorted_by(entry => (-entry.reduced_count(), entry.section.node[..]))
-  proof permutation_distinct(unranked, ranked, entry => entry.section.node)
   Summary { to, entries: ranked }
 }
 
