@@ -55,3 +55,57 @@ parts only tested.
 - "May be incomplete" was left out when one line was skipped.
 - A heading's "of N modems in the logs" gave the offline count.
 - The helper that writes "N modems" halved the number, and so the summary's total.
+
+## 2027-01-07, second review, of 09d959a
+**No bug found.** This looked where the first review didn't, on a build from `stet release`:
+- TLS by STARTTLS and on port 465, with expired, misnamed and untrusted certificates, a bad
+  `SSL_CERT_FILE`, a stalled handshake and a reply slipped in before it. Logins by PLAIN and LOGIN,
+  with odd passwords and the wrong host. No password or mail went out unencrypted or to a bad peer.
+- 296 pairings of an SMTP step and a reply, over TLS. Also 3,000 technicians with 64 file
+  descriptors, a digest of 300,000 modems that's read slowly or cut off, and the TLS helper killed
+  or missing. Nobody had two mails accepted, and every miss was reported.
+- 1,410 dry runs with `--save`, each with an error or a kill at one system call. The state file was
+  always the old one or the new one, and exit 2 always left the old one.
+- A log that's appended to, rotated, truncated or copied over while it's read, and a state file
+  that's removed or replaced during a run. Compressed and UTF-16 logs, and a mailbox given as a log.
+- State files with six million modems, a million lost channels, the year 0 and the largest counts.
+  Each read back the same, in under 5 s. Every Unicode character in a node's name.
+- 150 histories full of ties, comparing one run with four nights, with overlapping nights, with a
+  repeat, and with the log given twice. The mails were the same.
+- Closed, full, slow and non-blocking output, file names that aren't UTF-8, `--option=value`, and
+  running the program through a link or under `flock`.
+
+### For the owner to decide
+These add to the ten above. Each was seen, and none breaks a written rule. The worst come first.
+
+11. **A stale log mails an all-clear, with exit 0.** If the export is stuck, and a run on Jan 6 is
+    given Dec 1's log again, the digest says "0 modems on reduced bonding at 2027-01-06". Only a
+    listed modem gets a "last seen", so nothing shows that the data is five weeks old. Should the
+    engineer be told when the logs' newest event is over a day old?
+12. **README.md's "restore a copy" of a damaged state file loses the nights since that copy.** With
+    Jan 4's copy and Jan 6's log, a modem that was repaired on Jan 5 is listed, one that failed on
+    Jan 5 isn't, and the run exits 0. Giving Jan 5's log too gets it right, but README.md doesn't
+    say to. Should it?
+13. **A clock that's wrong towards the past hides a modem, with exit 0.** `32/32 status` today and
+    then `31/32 lost 17` dated 1970-01-01 give "0 reduced". With that line alone, the modem is
+    listed "for 20824d 22h". Should so old an event be reported, as a future one is?
+14. **A dry run destroys mail that was added to an earlier dry run's mailbox.** A real message that
+    was appended to the file was gone after the next dry run, which exited 0. Should a mailbox that
+    holds anyone else's mail be refused?
+15. **Impossible counts are taken as full bonding.** After `31/32 lost 17`, a garbled `30/3 lost 18`
+    takes the modem off the list, with exit 0. Should a bonded count above the provisioned one be
+    reported?
+16. **One run with a mistyped `--now` can spoil the state file.** With 2028 for 2027, a line that's
+    wrongly dated 2028 is saved, with exit 0. The next run exits 2, without naming the modem, and
+    the file has to be restored or rebuilt. Should a run that saves refuse a `--now` in the future?
+17. **A retired modem keeps its old trouble.** One that lost 17 on Jan 4, was retired by a `0/32
+    status` line, and lost 4 on another node on June 1, reads "for 148d 15h  lost 1 of 4, 17" three
+    hours later. Should a move, or 30 days offline, start it afresh?
+18. **Logs that are joined by `cat` can lose an event, with exit 0.** If one ends in a comment with
+    no LF, the next one's first line becomes part of that comment. Named separately, they're safe.
+
+Three small things hurt nobody:
+- Only some numbers have commas, as in `saved 6,000,001 modems (120000 reduced, 0 offline)`.
+- NOTES.md says that a relay that greets us and then hangs is tried for each technician. A hang in
+  the TLS handshake stops the run after 40 s instead, and names everyone who wasn't mailed.
+- A recipient who's put off with `452 4.5.3` is offered six times, where NOTES.md says three tries.
