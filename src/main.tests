@@ -1214,3 +1214,28 @@ test "after a relay was down, the summary is named as missed, and can be sent by
       == ["Node N1: 1 reduced, 1 offline, of 2 modems in the logs (not in the roster)"]
   })
 }
+
+fn stale_warning(newest: Str) -> Text {
+  "partial-digest: the logs are stale, since the newest event is from {newest} UTC\n"
+}
+
+test "an old log that's given again isn't mailed as today's all-clear" with scenarios {
+  with_tool(() => {
+    write_file("roster.csv", "node,email\nN1,ann@cable.example\n")
+    write_file("dec01.log", "2026-12-01T08:00:00Z N1 00:1a:2b:00:00:01 32/32 status\n")
+    expect night("2027-01-06T23:00:00Z", "--supervisor sue@cable.example dec01.log")
+      == CommandResult {
+        exit_code: 1,
+        stdout: "wrote 1 digest and 1 summary to out.mbox\n",
+        stderr: stale_warning("2026-12-01 08:00"),
+      }
+
+    for mail in saved_letters() {
+      expect mail.body.lines()[..3] == [
+        "Modems on reduced bonding at 2027-01-06 23:00 UTC",
+        "This may be out of date, because the newest event is from 2026-12-01 08:00 UTC.",
+        "",
+      ]
+    }
+  })
+}
