@@ -245,6 +245,16 @@ spec fn were_inputs_sound() -> Bool {
   }
 }
 
+// True if some event, given or remembered, is at most 24 hours before the digest's time.
+spec fn were_logs_fresh() -> Bool {
+  any read_logs(_, now) returned logs {
+    any read_state returned state {
+      (any event in logs.events { now - event.at <= 24h })
+        or any _, modem in state.remembered { now - modem.last.at <= 24h }
+    }
+  }
+}
+
 spec fn is_rostered(node: Str, rows: [Assignment]) -> Bool {
   any row in rows { row.node == node }
 }

@@ -185,6 +185,9 @@ fn main() -> u8 {
   // Exit code 0 means that there was nothing to report.
   claim if result == 0 { cli.read<Options> failed _ or were_inputs_sound() }
 
+  // Nor is old news passed off as today's.
+  claim if result == 0 { cli.read<Options> failed _ or were_logs_fresh() }
+
   // Exit code 2 means that nothing was sent or written.
   claim if result == 2 { mail.send never called and save_mailbox never called }
 
@@ -227,6 +230,7 @@ fn run(options: Options) -> Outcome {
   claim not read_logs returned _ or were_missing_nodes_reported()
   claim not read_logs returned _ or were_flawed_files_reported()
   claim if succeeds and result is :delivered { were_inputs_sound() }
+  claim if succeeds and result is :delivered { were_logs_fresh() }
   claim if succeeds and result is :not_all_delivered { did_a_delivery_fail() }
   claim not open_relay returned _
     or did_saving_fail()

@@ -178,6 +178,11 @@ fn date_at(ms: Int) -> Text {
   if day <= 31 { "2026-12-{day.zero_pad(2)}" } else { "2027-01-{(day - 31).zero_pad(2)}" }
 }
 
+fn minute_at(age: Int) -> Text {
+  ms = run_ms - age
+  "{date_at(ms)} {(ms / 3_600_000 % 24).zero_pad(2)}:{(ms / 60_000 % 60).zero_pad(2)} UTC"
+}
+
 // Some modems differ only in their first byte, and some only in their last.
 fn mac_of(modem: Int) -> Text { "{(modem / 4 * 17).hex(2)}:00:1b:2c:3d:a{modem % 4}" }
 
@@ -239,6 +244,12 @@ pub fn Memory.after(self, day: Day) -> Memory {
   Memory { readings: @readings + kept }
 }
 
+// The age of the newest reading, if none is from the last 24 hours.
+fn Memory.stale_age(self) -> Int? {
+  age = try @readings.map(reading => ages[reading.time]).min()
+  if age > 86_400_000 { age } else { none }
+}
+
 fn Memory.latest_readings(self) -> List<Reading> { histories_in(@readings).map(latest) }
 
 // What a run prints when it has saved this.
@@ -297,6 +308,11 @@ pub fn Day.expected_warnings(self, memory: Memory = Memory {}, is_afresh: Bool =
     text.add("who may get only their digest\n")
   }
 
+  if not @is_refused() and memory.after(self).stale_age() is some(age) {
+    text.add("partial-digest: the logs are stale, ")
+    text.add("since the newest event is from {minute_at(age)}\n")
+  }
+
   if @is_refused() and @damaged_count() > 0 {
     text.add("partial-digest: no line of the logs could be read\n")
   } else if @is_refused() {
@@ -310,10 +326,11 @@ pub fn Day.expected_warnings(self, memory: Memory = Memory {}, is_afresh: Bool =
 pub fn Day.expected_mails(self, memory: Memory = Memory {}) -> List<Letter> {
   if @is_refused() { return [] }
   histories = histories_in(memory.after(self).readings)
+  opening = @expected_opening(memory)
   var mails = List<Letter>()
   for index, first in @rows {
     if @rows[..index].any(row => row.technician == first.technician) { continue }
-    var nodes = List<Int>(), body = @expected_opening()
+    var nodes = List<Int>(), body = opening
     for row in @rows {
       if row.technician == first.technician { _ = nodes.push_unique(row.node) }
     }
@@ -326,7 +343,7 @@ pub fn Day.expected_mails(self, memory: Memory = Memory {}) -> List<Letter> {
   }
 
   if @supervisor is some(supervisor) and not @is_supervisor_rostered() {
-    mails.push(@summary_for(supervisor, histories))
+    mails.push(@summary_for(supervisor, opening, histories))
   }
 
   mails
@@ -342,16 +359,28 @@ pub fn Day.expected_receipts(self) -> Text {
     .join("")
 }
 
-fn Day.expected_opening(self) -> Text {
-  opening = "Modems on reduced bonding at 2027-01-06 23:00 UTC\n"
-  if @damaged_count() == 0 { return opening }
-  lines = counted(@damaged_count(), "log line")
-  "{opening}This may be incomplete, because {lines} couldn't be read.\n"
+fn Day.expected_opening(self, memory: Memory) -> Text {
+  var text = "Modems on reduced bonding at 2027-01-06 23:00 UTC\n"
+  if @damaged_count() > 0 {
+    lines = counted(@damaged_count(), "log line")
+    text.add("This may be incomplete, because {lines} couldn't be read.\n")
+  }
+
+  if memory.after(self).stale_age() is some(age) {
+    text.add("This may be out of date, because the newest event is from {minute_at(age)}.\n")
+  }
+
+  text
 }
 
-fn Day.summary_for(self, supervisor: Supervisor, histories: [List<Reading>]) -> Letter {
+fn Day.summary_for(
+  self,
+  supervisor: Supervisor,
+  opening: Str,
+  histories: [List<Reading>],
+) -> Letter {
   reduced = histories.map(latest).filter(last => last.is_reduced())
-  var body = "{@expected_opening()}\n"
+  var body = "{opening}\n"
   if reduced.is_empty() { body.add("No node has a reduced modem.\n") }
   for count in reverse 1..=reduced.size {
     for node in 0..node_names.size {
