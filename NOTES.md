@@ -22,7 +22,7 @@
 10. An event that's dated after the digest's time never changes which modems are listed, or what's
     said of them.
 11. Exit code 0 means that no log was empty or ended in mid-line, that no line was skipped, that the
-    run didn't start afresh, and that no summary was left out.
+    run didn't start afresh, that no summary was left out, and that the logs weren't stale.
 12. Night by night, a digest says of each node just what one run given all those nights' usable
     events would, unless an event arrived older than its modem's remembered one.
 13. Repeating a run, with the same logs and `--now`, gives the same digests.
@@ -63,6 +63,7 @@
 - A damaged log line is reported and skipped, and every digest says that it may be incomplete.
 - A log that holds nothing besides blank lines and comments is named to the engineer, and the
   digests don't mention it. If no log has a usable event, the run gives its warnings and stops.
+  Such logs aren't also called stale, however old the remembered events are.
 - A log whose last line has no LF, whatever that line holds, is reported as "may be cut off", and
   the digests don't mention it. An event on that line is read as `status`, and a damaged one is
   skipped.

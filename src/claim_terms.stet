@@ -248,10 +248,19 @@ spec fn were_inputs_sound() -> Bool {
 // True if some event, given or remembered, is at most 24 hours before the digest's time.
 spec fn were_logs_fresh() -> Bool {
   any read_logs(_, now) returned logs {
-    any read_state returned state {
-      (any event in logs.events { now - event.at <= 24h })
-        or any _, modem in state.remembered { now - modem.last.at <= 24h }
+    any read_state returned state { has_fresh_event(logs.events, state.remembered, now) }
+  }
+}
+
+spec fn was_staleness_reported(context: Context) -> Bool {
+  if context.stale_since is some(newest) {
+    was_warned(stale_warning(newest)) and any read_logs returned logs {
+      any read_state returned state {
+        is_stale_since(newest, logs.events, state.remembered, context.now)
+      }
     }
+  } else {
+    were_logs_fresh()
   }
 }
 

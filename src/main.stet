@@ -14,11 +14,12 @@ import ./inputs { InputError, LogFile, read_logs, read_roster }
 import ./mailbox { may_replace, save_mailbox }
 import ./modems { Modem, Modems, is_last_known }
 import ./nodes { NodeReport, Plant, nodes_with_reduced, report_events, report_on }
+import ./recency { has_fresh_event, is_stale_since, stale_since }
 import ./relay { deliver, did_the_relay_fail_everyone, open_relay }
 import ./roster { Assignment, identity, is_technician, unrostered_nodes }
 import ./state_file { read_state, save_state }
 import ./summary { Summary, plan_summary }
-import ./wording { Context, carries, shows, summary_mail, to_mail }
+import ./wording { Context, carries, format_time, shows, summary_mail, to_mail }
 
 // Mails each field technician a digest of the modems on their nodes that have reduced bonding.
 // It sends through the relay whose HOST:PORT is in the variable SMTP. If the relay needs a login,
@@ -117,9 +118,11 @@ claim before deliver(_, _) {
 }
 
 // The engineer is told of each node that the roster lacks, each log that's empty or cut off, and a
-// state file that's missing, before any mail leaves.
-claim before deliver(_, _) { were_missing_nodes_reported() }
-claim before deliver(_, _) { were_flawed_files_reported() }
+// state file that's missing, before any mail leaves. `run` claims that, and nothing else delivers.
+claim never uses deliver except [run]
+
+// So are stale logs, and the mails are made with their newest event's time.
+claim before make_mails(_, _, context) { was_staleness_reported(context) }
 
 // The state that's saved is what was remembered, brought up to date with all the events. Only a
 // sending run or --save saves it, where it was asked to, once its inputs and settings are accepted.
@@ -256,7 +259,8 @@ fn run(options: Options) -> Outcome {
   now = options.now else Clock.now()
   state = read_state(options.state, options.dry_run, now)
   logs = read_logs(options.logs, now)
-  context = Context { sender, now, skipped_lines: logs.skipped_lines }
+  stale = stale_since(logs.events, state.remembered, now)
+  context = Context { sender, now, skipped_lines: logs.skipped_lines, stale_since: stale }
 
   spec events = logs.events
   spec skipped_nodes = logs.skipped_nodes
@@ -281,7 +285,7 @@ fn run(options: Options) -> Outcome {
   // A technician may get only one mail, and only about their own nodes.
   is_summary_left_out = supervisor is some(address) and is_technician(address, assignments)
   warnings = warnings_about(
-    unrostered, logs.files, logs.skipped_lines, state.missing_file, is_summary_left_out,
+    unrostered, logs.files, logs.skipped_lines, state.missing_file, is_summary_left_out, stale,
   )
   for index, warning in warnings {
     invariant every done in 0..index { was_warned(warnings[done]) }
@@ -385,12 +389,17 @@ fn parse_supervisor(option: Text?) -> smtp.Address? {
 const left_out_warning =
   "the summary is left out, since --supervisor names a technician, who may get only their digest"
 
+fn stale_warning(newest: Moment) -> Text {
+  "the logs are stale, since the newest event is from {format_time(newest)}"
+}
+
 fn warnings_about(
   unrostered: Set<Node>,
   files: [LogFile],
   skipped_lines: Size,
   missing_state: Text?,
   is_summary_left_out: Bool,
+  stale: Moment?,
 ) -> List<Text> {
   claim every node in unrostered {
     result.has("node {node} is in the logs but not in the roster")
@@ -410,6 +419,7 @@ fn warnings_about(
 
   claim if skipped_lines > 0 { not result.is_empty() }
   claim if is_summary_left_out { result.has(left_out_warning) }
+  claim if stale is some(newest) { result.has(stale_warning(newest)) }
   claim if missing_state is some(name) {
     result.has("the state file {name} doesn't exist, so this run is starting afresh")
   }
@@ -431,6 +441,7 @@ fn warnings_about(
   }
 
   if is_summary_left_out { warnings.push(left_out_warning) }
+  if stale is some(newest) { warnings.push(stale_warning(newest)) }
   warnings
 }
 

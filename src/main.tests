@@ -955,34 +955,39 @@ test "it matches on busy nights too" (seeds: [u32; 3]) with scenarios {
   check_nights_against_model(seeds.map(seed => (busy_day(seed), seed % 2 == 0)))
 }
 
-// Returns a shuffled log of a few modems, whose times include both `start` and `end`.
-fn random_log(edit rng: random.Rng, start: Moment, end: Moment) -> Text {
-  var log = ""
+// Returns a shuffled log of a few modems, and its times, which may be both `start` and `end`.
+fn random_log(edit rng: random.Rng, start: Moment, end: Moment) -> (Text, List<Moment>) {
+  var log = "", times = List<Moment>()
   for _ in 0..=rng.below(12) {
     time = start + (end - start) / 4 * rng.below(5)
     channels = "{rng.below(3)},{rng.below(3)}"
     change = ["status", "lost {channels}", "restored {channels}"][rng.below(3)]
     log.add("{time} N{1 + rng.below(3)} {rng.below(6).hex(12)} {rng.below(4)}/3 {change}\n")
+    times.push(time)
   }
 
-  log
+  (log, times)
 }
 
 test "each night's digests are those of one run that's given every log so far" (seed: u32)
     with scenarios {
   with_tool(() => {
-    var rng = random.new(seed), now = at("23:00"), logs = ""
+    var rng = random.new(seed), now = at("23:00"), logs = "", known = List<Moment>()
     for number in 0..5 {
       start = now
       now += [0s, 24h, 24h, 20 * 24h][rng.below(4)]
-      write_file("{number}.log", random_log(edit rng, start, now))
+      (log, times) = random_log(edit rng, start, now)
+      write_file("{number}.log", log)
       logs.add(" {number}.log")
+      known += times
+      is_stale = known.all(time => now - time > 24h)
 
-      expect night("{now}", logs).exit_code == 0
+      expect night("{now}", logs).exit_code == (if is_stale { 1 } else { 0 })
       expected = saved_letters()
       for repeat in 0..2 {
         is_afresh = number == 0 and repeat == 0
-        expect night("{now}", "{saving} {number}.log").exit_code == (if is_afresh { 1 } else { 0 })
+        exit_code = if is_afresh or is_stale { 1 } else { 0 }
+        expect night("{now}", "{saving} {number}.log").exit_code == exit_code
         expect saved_letters() == expected
       }
     }
@@ -1215,10 +1220,6 @@ test "after a relay was down, the summary is named as missed, and can be sent by
   })
 }
 
-fn stale_warning(newest: Str) -> Text {
-  "partial-digest: the logs are stale, since the newest event is from {newest} UTC\n"
-}
-
 test "an old log that's given again isn't mailed as today's all-clear" with scenarios {
   with_tool(() => {
     write_file("roster.csv", "node,email\nN1,ann@cable.example\n")
@@ -1227,7 +1228,7 @@ test "an old log that's given again isn't mailed as today's all-clear" with scen
       == CommandResult {
         exit_code: 1,
         stdout: "wrote 1 digest and 1 summary to out.mbox\n",
-        stderr: stale_warning("2026-12-01 08:00"),
+        stderr: "partial-digest: the logs are stale, since the newest event is from 2026-12-01 08:00 UTC\n",
       }
 
     for mail in saved_letters() {

@@ -7,7 +7,13 @@ import ./modems { Modem }
 import ./summary { Entry, Summary }
 
 // What all of a run's mails have in common. Durations are measured up to `now`.
-pub data Context { sender: smtp.Address, now: Moment, skipped_lines: Size }
+pub data Context {
+  sender: smtp.Address,
+  now: Moment,
+  skipped_lines: Size,
+  // The time of the newest event, if the logs are stale.
+  stale_since: Moment? = none,
+}
 
 pub fn to_mail(digest: Digest, context: Context) -> smtp.Mail {
   claim result.to.size == 1 and result.to[0].address == digest.to
@@ -128,15 +134,22 @@ fn summary_line(entry: Entry) -> Text {
 }
 
 fn opening(context: Context) -> Text {
-  clock = time.time_of_day(context.now)
-  var text = "Modems on reduced bonding at {time.date(context.now)} "
-  text.add("{clock.hour.zero_pad(2)}:{clock.minute.zero_pad(2)} UTC\n")
+  var text = "Modems on reduced bonding at {format_time(context.now)}\n"
   if context.skipped_lines > 0 {
     lines = context.skipped_lines.with_noun("log line", "log lines")
     text.add("This may be incomplete, because {lines} couldn't be read.\n")
   }
 
+  if context.stale_since is some(newest) {
+    text.add("This may be out of date, because the newest event is from {format_time(newest)}.\n")
+  }
+
   text
+}
+
+pub fn format_time(at: Moment) -> Text {
+  clock = time.time_of_day(at)
+  "{time.date(at)} {clock.hour.zero_pad(2)}:{clock.minute.zero_pad(2)} UTC"
 }
 
 fn describe_node(section: Section, now: Moment) -> Text {

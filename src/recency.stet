@@ -1,0 +1,51 @@
+// Decides whether the events are recent enough to speak for the digest's time.
+import ./events { Event }
+import ./modems { Modems }
+
+// The logs come daily, so a longer silence than this means that one is missing.
+const max_silence = 24h
+
+// Returns the time of the newest event, given or remembered, if the logs are stale. Logs with no
+// event aren't called stale, since they stop the run.
+pub fn stale_since(events: [Event], remembered: Modems, now: Moment) -> Moment? {
+  claim if result is some(newest) { is_stale_since(newest, events, remembered, now) }
+  claim if result is none {
+    events.is_empty() or has_fresh_event(events, remembered, now)
+  }
+
+  given = try events.max_by(event => event.at)?.at
+  newest = if newest_remembered(remembered) is some(known) { max(given, known) } else { given }
+  if now - newest > max_silence { newest } else { none }
+}
+
+fn newest_remembered(remembered: Modems) -> Moment? {
+  claim (result is none) == remembered.is_empty()
+  claim if result is some(newest) { is_newest_remembered(newest, remembered) }
+
+  remembered.map((_, modem) => modem.last.at).max()
+}
+
+pub spec fn has_fresh_event(events: [Event], remembered: Modems, now: Moment) -> Bool {
+  opaque
+  (any event in events { now - event.at <= 24h })
+    or any _, modem in remembered { now - modem.last.at <= 24h }
+}
+
+// True if this is the newest event's time, and it's more than 24 hours ago.
+pub spec fn is_stale_since(
+  newest: Moment,
+  events: [Event],
+  remembered: Modems,
+  now: Moment,
+) -> Bool {
+  opaque
+  now - newest > 24h
+    and (every event in events { event.at <= newest })
+    and (every _, modem in remembered { modem.last.at <= newest })
+    and ((any event in events { event.at == newest }) or is_newest_remembered(newest, remembered))
+}
+
+spec fn is_newest_remembered(newest: Moment, remembered: Modems) -> Bool {
+  (any _, modem in remembered { modem.last.at == newest })
+    and every _, modem in remembered { modem.last.at <= newest }
+}
