@@ -1240,3 +1240,48 @@ test "an old log that's given again isn't mailed as today's all-clear" with scen
     }
   })
 }
+
+fn gap_warning(from: Str, to: Str) -> Text {
+  "partial-digest: there's a gap from {from} UTC, the newest remembered event, "
+    + "to {to} UTC, the next one in the logs\n"
+}
+
+test "a missed night is reported, and its log can be given to the next run" with scenarios {
+  with_tool(() => {
+    write_file("roster.csv", "node,email\nN1,ann@cable.example\n")
+    write_file("jan04.log", "2027-01-04T22:00:00Z N1 00:1a:2b:00:00:01 31/32 lost 17\n")
+    write_file(
+      "jan05.log",
+      """
+        2027-01-05T08:00:00Z N1 00:1a:2b:00:00:01 32/32 restored 17
+        2027-01-05T09:00:00Z N1 00:1a:2b:00:00:03 31/32 lost 4
+
+        """,
+    )
+    write_file("jan06.log", "2027-01-06T08:00:00Z N1 00:1a:2b:00:00:02 32/32 status\n")
+    write_file("jan07.log", "2027-01-07T08:00:00Z N1 00:1a:2b:00:00:04 31/32 lost 9\n")
+    wrote = "wrote 1 digest to out.mbox\n"
+    expect night("2027-01-04T23:00:00Z", "{saving} jan04.log") == CommandResult {
+      exit_code: 1,
+      stdout: "saved 1 modem (1 reduced, 0 offline) to plant.state\n{wrote}",
+      stderr: afresh_warning,
+    }
+
+    // A log that's already remembered doesn't hide the gap.
+    expect night("2027-01-06T23:00:00Z", "{saving} jan04.log jan06.log") == CommandResult {
+      exit_code: 1,
+      stdout: "saved 2 modems (1 reduced, 0 offline) to plant.state\n{wrote}",
+      stderr: gap_warning("2027-01-04 22:00", "2027-01-06 08:00"),
+    }
+
+    expect saved_mails()[0].1.lines()[1] == ""
+
+    // The next event is exactly 24 hours after the newest remembered one.
+    expect night("2027-01-07T23:00:00Z", "{saving} jan05.log jan07.log")
+      == CommandResult { stdout: "saved 4 modems (2 reduced, 0 offline) to plant.state\n{wrote}" }
+    expect saved_mails()[0].1.lines()[3..] == [
+      "  00:1a:2b:00:00:03  31/32  for 2d 14h  lost 4  last seen 2027-01-05",
+      "  00:1a:2b:00:00:04  31/32  for 15h 00m  lost 9",
+    ]
+  })
+}
