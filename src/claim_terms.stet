@@ -264,6 +264,12 @@ spec fn was_staleness_reported(context: Context) -> Bool {
   }
 }
 
+spec fn did_logs_follow_on() -> Bool {
+  any read_logs returned logs {
+    any read_state returned state { follows_on(logs.events, state.remembered) }
+  }
+}
+
 spec fn is_rostered(node: Str, rows: [Assignment]) -> Bool {
   any row in rows { row.node == node }
 }

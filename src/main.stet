@@ -14,7 +14,7 @@ import ./inputs { InputError, LogFile, read_logs, read_roster }
 import ./mailbox { may_replace, save_mailbox }
 import ./modems { Modem, Modems, is_last_known }
 import ./nodes { NodeReport, Plant, nodes_with_reduced, report_events, report_on }
-import ./recency { has_fresh_event, is_stale_since, stale_since }
+import ./recency { follows_on, has_fresh_event, is_stale_since, stale_since }
 import ./relay { deliver, did_the_relay_fail_everyone, open_relay }
 import ./roster { Assignment, identity, is_technician, unrostered_nodes }
 import ./state_file { read_state, save_state }
@@ -188,8 +188,9 @@ fn main() -> u8 {
   // Exit code 0 means that there was nothing to report.
   claim if result == 0 { cli.read<Options> failed _ or were_inputs_sound() }
 
-  // Nor is old news passed off as today's.
+  // Nor is old news passed off as today's, or a night passed over.
   claim if result == 0 { cli.read<Options> failed _ or were_logs_fresh() }
+  claim if result == 0 { cli.read<Options> failed _ or did_logs_follow_on() }
 
   // Exit code 2 means that nothing was sent or written.
   claim if result == 2 { mail.send never called and save_mailbox never called }
@@ -234,6 +235,7 @@ fn run(options: Options) -> Outcome {
   claim not read_logs returned _ or were_flawed_files_reported()
   claim if succeeds and result is :delivered { were_inputs_sound() }
   claim if succeeds and result is :delivered { were_logs_fresh() }
+  claim if succeeds and result is :delivered { did_logs_follow_on() }
   claim if succeeds and result is :not_all_delivered { did_a_delivery_fail() }
   claim not open_relay returned _
     or did_saving_fail()

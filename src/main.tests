@@ -8,7 +8,7 @@ import server/scenarios {
   main_host, set_certificate_problem, set_peer, start_command, wait, read_file, read_file_bytes,
   run_command, write_file,
 }
-import ./model { Day, Letter, Memory, busy_day }
+import ./model { Day, Letter, Memory, Sightings, busy_day, quiet_day }
 import ./modems { replay }
 import ./samples { at, events_of, log_line }
 import ./state_format { encode_state }
@@ -953,6 +953,10 @@ test "night by night, it matches the model, and a repeated run gives the same di
 
 test "it matches on busy nights too" (seeds: [u32; 3]) with scenarios {
   check_nights_against_model(seeds.map(seed => (busy_day(seed), seed % 2 == 0)))
+}
+
+test "it matches on quiet nights too" (nights: [(Sightings, Bool); 3]) with scenarios {
+  check_nights_against_model(nights.map(((sightings, is_sent)) => (quiet_day(sightings), is_sent)))
 }
 
 // Returns a shuffled log of a few modems, and its times, which may be both `start` and `end`.

@@ -92,6 +92,28 @@ pub fn busy_day(seed: u32) -> Day {
   Day { logs, rows, supervisor: supervisors[rng.below(3)] }
 }
 
+pub type Sightings = List<(Time, Small)> where 1 <= it.size <= 3
+
+// Returns a day on which only the times can call for a warning. Such days often leave a gap.
+pub fn quiet_day(sightings: Sightings) -> Day {
+  lines: List<Line> = sightings.map(((time, modem)) => Line.event(Reading {
+    time,
+    node: 0,
+    modem,
+    bonded: 1,
+    provisioned: 2,
+    kind: :lost,
+    channels: [1],
+    spelling: 0,
+  }))
+
+  Day {
+    logs: [LogFile { lines, has_cr_lf: false, has_final_newline: true }],
+    rows: [Row { node: 0, technician: 0, is_upper_case: false }],
+    supervisor: :outsider,
+  }
+}
+
 fn random_line(edit rng: random.Rng, modem_count: Int, max_count: Int) -> Line {
   if rng.below(100) == 0 {
     return :damaged(Damage.all[rng.below(Damage.all.size)], rng.below(5))
@@ -250,6 +272,13 @@ fn Memory.stale_age(self) -> Int? {
   if age > 86_400_000 { age } else { none }
 }
 
+// The ages of the newest remembered reading and of the day's next, if they're over 24 hours apart.
+fn Memory.gap_before(self, day: Day) -> (Int, Int)? {
+  newest = try @readings.map(reading => ages[reading.time]).min()
+  next = try day.readings().map(reading => ages[reading.time]).filter(age => age < newest).max()
+  if newest - next > 86_400_000 { (newest, next) } else { none }
+}
+
 fn Memory.latest_readings(self) -> List<Reading> { histories_in(@readings).map(latest) }
 
 // What a run prints when it has saved this.
@@ -311,6 +340,11 @@ pub fn Day.expected_warnings(self, memory: Memory = Memory {}, is_afresh: Bool =
   if not @is_refused() and memory.after(self).stale_age() is some(age) {
     text.add("partial-digest: the logs are stale, ")
     text.add("since the newest event is from {minute_at(age)}\n")
+  }
+
+  if memory.gap_before(self) is some((newest, next)) {
+    text.add("partial-digest: there's a gap from {minute_at(newest)}, ")
+    text.add("the newest remembered event, to {minute_at(next)}, the next one in the logs\n")
   }
 
   if @is_refused() and @damaged_count() > 0 {

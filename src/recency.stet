@@ -45,6 +45,17 @@ pub spec fn is_stale_since(
     and ((any event in events { event.at == newest }) or is_newest_remembered(newest, remembered))
 }
 
+// True if the events that come after all that's remembered, if any do, begin within 24 hours of it.
+pub spec fn follows_on(events: [Event], remembered: Modems) -> Bool {
+  opaque
+  every _, modem in remembered {
+    if is_newest_remembered(modem.last.at, remembered) {
+      (every event in events { event.at <= modem.last.at })
+        or any event in events { 0s < event.at - modem.last.at <= 24h }
+    }
+  }
+}
+
 spec fn is_newest_remembered(newest: Moment, remembered: Modems) -> Bool {
   (any _, modem in remembered { modem.last.at == newest })
     and every _, modem in remembered { modem.last.at <= newest }
