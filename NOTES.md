@@ -22,7 +22,8 @@
 10. An event that's dated after the digest's time never changes which modems are listed, or what's
     said of them.
 11. Exit code 0 means that no log was empty or ended in mid-line, that no line was skipped, that the
-    run didn't start afresh, that no summary was left out, and that the logs weren't stale.
+    run didn't start afresh, that no summary was left out, and that the logs weren't stale and left
+    no gap after the remembered events.
 12. Night by night, a digest says of each node just what one run given all those nights' usable
     events would, unless an event arrived older than its modem's remembered one.
 13. Repeating a run, with the same logs and `--now`, gives the same digests.

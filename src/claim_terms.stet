@@ -270,6 +270,16 @@ spec fn did_logs_follow_on() -> Bool {
   }
 }
 
+spec fn was_gap_reported() -> Bool {
+  any read_logs returned logs {
+    any read_state returned state {
+      any gap: Gap {
+        is_gap(gap, logs.events, state.remembered) and was_warned(gap_warning(gap))
+      }
+    }
+  }
+}
+
 spec fn is_rostered(node: Str, rows: [Assignment]) -> Bool {
   any row in rows { row.node == node }
 }

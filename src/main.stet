@@ -14,7 +14,7 @@ import ./inputs { InputError, LogFile, read_logs, read_roster }
 import ./mailbox { may_replace, save_mailbox }
 import ./modems { Modem, Modems, is_last_known }
 import ./nodes { NodeReport, Plant, nodes_with_reduced, report_events, report_on }
-import ./recency { follows_on, has_fresh_event, is_stale_since, stale_since }
+import ./recency { Gap, find_gap, follows_on, has_fresh_event, is_gap, is_stale_since, stale_since }
 import ./relay { deliver, did_the_relay_fail_everyone, open_relay }
 import ./roster { Assignment, identity, is_technician, unrostered_nodes }
 import ./state_file { read_state, save_state }
@@ -123,6 +123,9 @@ claim never uses deliver except [run]
 
 // So are stale logs, and the mails are made with their newest event's time.
 claim before make_mails(_, _, context) { was_staleness_reported(context) }
+
+// So is a gap after the remembered events.
+claim before make_mails(_, _, _) { did_logs_follow_on() or was_gap_reported() }
 
 // The state that's saved is what was remembered, brought up to date with all the events. Only a
 // sending run or --save saves it, where it was asked to, once its inputs and settings are accepted.
@@ -262,6 +265,7 @@ fn run(options: Options) -> Outcome {
   state = read_state(options.state, options.dry_run, now)
   logs = read_logs(options.logs, now)
   stale = stale_since(logs.events, state.remembered, now)
+  gap = find_gap(logs.events, state.remembered)
   context = Context { sender, now, skipped_lines: logs.skipped_lines, stale_since: stale }
 
   spec events = logs.events
@@ -287,7 +291,7 @@ fn run(options: Options) -> Outcome {
   // A technician may get only one mail, and only about their own nodes.
   is_summary_left_out = supervisor is some(address) and is_technician(address, assignments)
   warnings = warnings_about(
-    unrostered, logs.files, logs.skipped_lines, state.missing_file, is_summary_left_out, stale,
+    unrostered, logs.files, logs.skipped_lines, state.missing_file, is_summary_left_out, stale, gap,
   )
   for index, warning in warnings {
     invariant every done in 0..index { was_warned(warnings[done]) }
@@ -395,6 +399,11 @@ fn stale_warning(newest: Moment) -> Text {
   "the logs are stale, since the newest event is from {format_time(newest)}"
 }
 
+fn gap_warning(gap: Gap) -> Text {
+  "there's a gap from {format_time(gap.from)}, the newest remembered event, "
+    + "to {format_time(gap.to)}, the next one in the logs"
+}
+
 fn warnings_about(
   unrostered: Set<Node>,
   files: [LogFile],
@@ -402,6 +411,7 @@ fn warnings_about(
   missing_state: Text?,
   is_summary_left_out: Bool,
   stale: Moment?,
+  gap: Gap?,
 ) -> List<Text> {
   claim every node in unrostered {
     result.has("node {node} is in the logs but not in the roster")
@@ -422,6 +432,7 @@ fn warnings_about(
   claim if skipped_lines > 0 { not result.is_empty() }
   claim if is_summary_left_out { result.has(left_out_warning) }
   claim if stale is some(newest) { result.has(stale_warning(newest)) }
+  claim if gap is some(found) { result.has(gap_warning(found)) }
   claim if missing_state is some(name) {
     result.has("the state file {name} doesn't exist, so this run is starting afresh")
   }
@@ -444,6 +455,7 @@ fn warnings_about(
 
   if is_summary_left_out { warnings.push(left_out_warning) }
   if stale is some(newest) { warnings.push(stale_warning(newest)) }
+  if gap is some(found) { warnings.push(gap_warning(found)) }
   warnings
 }
 

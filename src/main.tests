@@ -876,11 +876,20 @@ test "the ticket's nights" with scenarios {
       stderr: afresh_warning,
     }
 
-    expect night("2027-01-05T23:00:00Z", "--state plant.state trial.log")
-      == CommandResult { stdout: wrote }
-    for log in ["jan06.log", "jan04.log"] {
-      expect night("2027-01-06T23:00:00Z", "{saving} {log}")
-        == CommandResult { stdout: saved + wrote }
+    expect night("2027-01-05T23:00:00Z", "--state plant.state trial.log") == CommandResult {
+      exit_code: 1,
+      stdout: wrote,
+      stderr: gap_report("2027-01-04 10:00", "2027-01-05 12:00"),
+    }
+
+    gap = gap_report("2027-01-04 10:00", "2027-01-06 10:00")
+    for (log, stderr) in [("jan06.log", gap), ("jan04.log", "")] {
+      expect night("2027-01-06T23:00:00Z", "{saving} {log}") == CommandResult {
+        exit_code: if stderr == "" { 0 } else { 1 },
+        stdout: saved + wrote,
+        stderr,
+      }
+
       expect saved_mails()[0].1.lines()[2..] == [
         "Node N1: 2 reduced, 0 offline, of 2 modems in the logs",
         "  00:1a:2b:00:00:01  31/32  for 2d 15h  lost 17  last seen 2027-01-04",
@@ -898,7 +907,8 @@ test "the ticket's nights" with scenarios {
     expect night("2027-02-03T09:00:01Z", "{saving} feb03.log", "bo.csv") == CommandResult {
       exit_code: 1,
       stdout: "{saved}wrote 1 digest to out.mbox\n",
-      stderr: "partial-digest: node N1 is in the logs but not in the roster\n",
+      stderr: "partial-digest: node N1 is in the logs but not in the roster\n"
+        + gap_report("2027-01-06 20:00", "2027-02-03 08:00"),
     }
 
     expect saved_mails()[0].1.lines()[2..]
@@ -983,14 +993,16 @@ test "each night's digests are those of one run that's given every log so far" (
       (log, times) = random_log(edit rng, start, now)
       write_file("{number}.log", log)
       logs.add(" {number}.log")
+      has_gap = known.max() is some(newest)
+        and times.filter(time => time > newest).min() is some(next)
+        and next - newest > 24h
       known += times
       is_stale = known.all(time => now - time > 24h)
 
       expect night("{now}", logs).exit_code == (if is_stale { 1 } else { 0 })
       expected = saved_letters()
       for repeat in 0..2 {
-        is_afresh = number == 0 and repeat == 0
-        exit_code = if is_afresh or is_stale { 1 } else { 0 }
+        exit_code = if is_stale or (repeat == 0 and (number == 0 or has_gap)) { 1 } else { 0 }
         expect night("{now}", "{saving} {number}.log").exit_code == exit_code
         expect saved_letters() == expected
       }
@@ -1245,7 +1257,7 @@ test "an old log that's given again isn't mailed as today's all-clear" with scen
   })
 }
 
-fn gap_warning(from: Str, to: Str) -> Text {
+fn gap_report(from: Str, to: Str) -> Text {
   "partial-digest: there's a gap from {from} UTC, the newest remembered event, "
     + "to {to} UTC, the next one in the logs\n"
 }
@@ -1275,7 +1287,7 @@ test "a missed night is reported, and its log can be given to the next run" with
     expect night("2027-01-06T23:00:00Z", "{saving} jan04.log jan06.log") == CommandResult {
       exit_code: 1,
       stdout: "saved 2 modems (1 reduced, 0 offline) to plant.state\n{wrote}",
-      stderr: gap_warning("2027-01-04 22:00", "2027-01-06 08:00"),
+      stderr: gap_report("2027-01-04 22:00", "2027-01-06 08:00"),
     }
 
     expect saved_mails()[0].1.lines()[1] == ""
@@ -1287,5 +1299,23 @@ test "a missed night is reported, and its log can be given to the next run" with
       "  00:1a:2b:00:00:03  31/32  for 2d 14h  lost 4  last seen 2027-01-05",
       "  00:1a:2b:00:00:04  31/32  for 15h 00m  lost 9",
     ]
+  })
+}
+
+test "stale logs and a gap are reported before any mail, and a failed mail outranks them"
+    with scenarios {
+  with_tool(() => {
+    write_file("jan01.log", "2027-01-01T08:00:00Z N1 00:1a:2b:00:00:01 31/32 lost 17\n")
+    write_file("jan03.log", "2027-01-03T08:00:00Z N1 00:1a:2b:00:00:02 31/32 lost 17\n")
+    expect night("2027-01-01T23:00:00Z", "{saving} jan01.log").stderr == afresh_warning
+    set_peer("relay", :down)
+    result = send_with_state("jan03.log")
+    expect result.exit_code == 3
+    expect result.stdout == "saved 2 modems (2 reduced, 0 offline) to plant.state\n"
+    expect result.stderr.starts_with(
+      "partial-digest: the logs are stale, since the newest event is from 2027-01-03 08:00 UTC\n"
+        + gap_report("2027-01-01 08:00", "2027-01-03 08:00")
+        + "partial-digest: not sent to ann@x.example: "
+    )
   })
 }

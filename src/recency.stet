@@ -1,4 +1,4 @@
-// Decides whether the events are recent enough to speak for the digest's time.
+// Decides whether the logs follow on from the remembered events, and reach the digest's time.
 import ./events { Event }
 import ./modems { Modems }
 
@@ -16,6 +16,18 @@ pub fn stale_since(events: [Event], remembered: Modems, now: Moment) -> Moment? 
   given = try events.max_by(event => event.at)?.at
   newest = if newest_remembered(remembered) is some(known) { max(given, known) } else { given }
   if now - newest > max_silence { newest } else { none }
+}
+
+// From the newest remembered event to the earliest one in the logs that's later.
+pub data Gap { from: Moment, to: Moment }
+
+pub fn find_gap(events: [Event], remembered: Modems) -> Gap? {
+  claim if result is some(gap) { is_gap(gap, events, remembered) }
+  claim if result is none { follows_on(events, remembered) }
+
+  from = try newest_remembered(remembered)
+  to = try events.map(event => event.at).filter(at => at > from).min()
+  if to - from > max_silence { Gap { from, to } } else { none }
 }
 
 fn newest_remembered(remembered: Modems) -> Moment? {
@@ -54,6 +66,14 @@ pub spec fn follows_on(events: [Event], remembered: Modems) -> Bool {
         or any event in events { 0s < event.at - modem.last.at <= 24h }
     }
   }
+}
+
+pub spec fn is_gap(gap: Gap, events: [Event], remembered: Modems) -> Bool {
+  opaque
+  gap.to - gap.from > 24h
+    and is_newest_remembered(gap.from, remembered)
+    and (any event in events { event.at == gap.to })
+    and every event in events { event.at <= gap.from or event.at >= gap.to }
 }
 
 spec fn is_newest_remembered(newest: Moment, remembered: Modems) -> Bool {

@@ -54,7 +54,7 @@ shutil.copy("plant.state", "old.state")
 
 run(6, "first.log", "second.log")
 expected = digests()
-run(6, *saving, "second.log")
+run(6, *saving, "second.log", exit_code=1)  # There's a gap, since January 5 has no log.
 assert digests() == expected
 shutil.copy("plant.state", "new.state")
 
@@ -66,6 +66,7 @@ with subprocess.Popen(command(6, *saving, "second.log"), stdout=subprocess.DEVNU
         time.sleep(0.001)
     program.kill()
 
-assert any(filecmp.cmp("plant.state", name, shallow=False) for name in ["old.state", "new.state"])
-run(6, *saving, "second.log")
+is_old = filecmp.cmp("plant.state", "old.state", shallow=False)
+assert is_old or filecmp.cmp("plant.state", "new.state", shallow=False)
+run(6, *saving, "second.log", exit_code=1 if is_old else 0)
 assert digests() == expected
