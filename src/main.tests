@@ -1319,3 +1319,47 @@ test "stale logs and a gap are reported before any mail, and a failed mail outra
     )
   })
 }
+
+const bad_line_opening = "Modems on reduced bonding at 2027-01-06 23:00 UTC\n"
+  + "This may be incomplete, because 1 log line couldn't be read.\n\n"
+  + "Node N1: 1 reduced, 0 offline, of 1 modem in the logs\n"
+
+test "an event from an unset clock is skipped, and doesn't start a duration" with scenarios {
+  with_tool(() => {
+    write_file("roster.csv", "node,email\nN1,ann@cable.example\n")
+    unset = "1970-01-01T00:00:10Z N1 00:1a:2b:00:00:01 31/32 lost 17\n"
+    write_file("day.log", "{unset}2027-01-06T08:00:00Z N1 00:1a:2b:00:00:01 30/32 lost 18\n")
+    expect night("2027-01-06T23:00:00Z", "day.log") == CommandResult {
+      exit_code: 1,
+      stdout: "wrote 1 digest to out.mbox\n",
+      stderr: "day.log:1: skipped: the event is dated before 2010\n"
+        + "partial-digest: skipped 1 damaged line\n",
+    }
+
+    expect saved_mails()[0].1
+      == bad_line_opening
+        + "  00:1a:2b:00:00:01  30/32  for at least 15h 00m  lost 18 and 1 unnamed channel\n"
+
+    // Nor is it passed over in silence when there's a later event.
+    write_file("day.log", "2027-01-06T08:00:00Z N1 00:1a:2b:00:00:01 32/32 status\n{unset}")
+    result = night("2027-01-06T23:00:00Z", "day.log")
+    expect result.exit_code == 1 and result.stderr.starts_with("day.log:2: skipped: ")
+  })
+}
+
+test "the first moment of 2010 is usable, and logs exactly 24 hours old aren't stale"
+    with scenarios {
+  with_tool(() => {
+    write_file("roster.csv", "node,email\nN1,ann@cable.example\n")
+    write_file(
+      "edge.log",
+      """
+        2027-01-05T23:00:00Z N1 00:1a:2b:00:00:01 31/32 lost 17
+        2010-01-01T00:00:00Z N1 00:1a:2b:00:00:02 32/32 status
+
+        """,
+    )
+    expect night("2027-01-06T23:00:00Z", "edge.log")
+      == CommandResult { stdout: "wrote 1 digest to out.mbox\n" }
+  })
+}
