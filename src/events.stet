@@ -25,6 +25,9 @@ pub data Event {
   change: Change,
 }
 
+// 2010 began 14,610 days after 1970 did.
+pub spec fn is_credible(event: Event) -> Bool { event.at - Moment.epoch() >= 14_610 * 24h }
+
 pub table LineProblem | message: Str {
   not_utf8            | "the line isn't UTF-8"
   lone_cr             | "a line has to end in LF or CR LF, and not in CR alone"

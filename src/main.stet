@@ -9,7 +9,7 @@ import smtp
 import system
 import server/mail
 import ./digests { Digest, has_distinct_recipients, plan_digests }
-import ./events { Event, Node }
+import ./events { Event, Node, is_credible }
 import ./inputs { InputError, LogFile, read_logs, read_roster }
 import ./mailbox { may_replace, save_mailbox }
 import ./modems { Modem, Modems, is_last_known }
@@ -73,7 +73,12 @@ claim before make_mails(digests, summary, context) {
 claim before mail.send(_, _, _) { did_the_logs_have_events() }
 claim before save_mailbox(_, _, _) { did_the_logs_have_events() }
 
-// No event that's dated after a digest's time goes into it, and that's the only limit on dates.
+// No event from before 2010 reaches a modem, and so a mail or the state file.
+claim before report_events(events, _, _) {
+  every event in events { is_credible(event) }
+}
+
+// No event that's dated after a digest's time goes into it.
 claim before to_mail(_, context) {
   every read_logs(_, now) returned logs {
     now == context.now and every event in logs.events { event.at <= context.now }

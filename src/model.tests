@@ -3,11 +3,29 @@
 import random
 
 // Each is a number of milliseconds before the run, from the earliest to one that's in the future.
-// They lie on both sides of a whole minute, hour and day, and of 2 and 30 days.
+// They lie on both sides of a whole minute, hour and day, of 2 and 30 days, and of 2010's start.
 const ages: List<Int> = [
-  2_592_000_001, 2_592_000_000, 176_400_000, 172_800_000, 172_799_999, 86_400_001, 86_400_000,
-  82_800_001, 36_330_000, 3_600_000, 3_599_999, 60_000, 59_999, 1, 0, -1,
+  age_of_2010 + 1,
+  age_of_2010,
+  2_592_000_001,
+  2_592_000_000,
+  176_400_000,
+  172_800_000,
+  172_799_999,
+  86_400_001,
+  86_400_000,
+  82_800_001,
+  36_330_000,
+  3_600_000,
+  3_599_999,
+  60_000,
+  59_999,
+  1,
+  0,
+  -1,
 ]
+
+const age_of_2010 = 6178 * 86_400_000 + run_ms
 
 // These are in the order of their bytes. The last is longer than a mail's line.
 const node_names: List<Text> = ["N1", "N10", "N2", "n1", "Łódź=2E{".".repeat(80)}"]
@@ -179,8 +197,7 @@ fn LogFile.written(self) -> Text {
 fn Reading.written(self) -> Text {
   (zone, minutes_ahead) = [("Z", 0), ("+05:30", 330), ("-08:00", -480)][@spelling]
   ms = run_ms + minutes_ahead * 60_000 - ages[@time]
-  clock = [ms / 3_600_000 % 24, ms / 60_000 % 60, ms / 1000 % 60].map(part => part.zero_pad(2))
-  time = "{date_at(ms)}T{clock.join(":")}.{(ms % 1000).zero_pad(3)}{zone}"
+  time = "{date_at(ms)}T{clock_at(ms)}{zone}"
   mac = match @spelling {
     0 => mac_of(@modem)
     1 => mac_of(@modem).replace(":", "-").upper_ascii()
@@ -196,14 +213,21 @@ fn Reading.written(self) -> Text {
 const run_ms = (36 * 24 + 23) * 3_600_000
 
 fn date_at(ms: Int) -> Text {
-  day = ms / 86_400_000 + 1
-  if day <= 31 { "2026-12-{day.zero_pad(2)}" } else { "2027-01-{(day - 31).zero_pad(2)}" }
+  match ms.floor_div(86_400_000) {
+    -6179 => "2009-12-31"
+    -6178 => "2010-01-01"
+    days if days < 31 => "2026-12-{(days + 1).zero_pad(2)}"
+    days => "2027-01-{(days - 30).zero_pad(2)}"
+  }
 }
 
-fn minute_at(age: Int) -> Text {
-  ms = run_ms - age
-  "{date_at(ms)} {(ms / 3_600_000 % 24).zero_pad(2)}:{(ms / 60_000 % 60).zero_pad(2)} UTC"
+fn clock_at(ms: Int) -> Text {
+  rest = ms.floor_mod(86_400_000)
+  parts = [rest / 3_600_000, rest / 60_000 % 60, rest / 1000 % 60].map(part => part.zero_pad(2))
+  "{parts.join(":")}.{(rest % 1000).zero_pad(3)}"
 }
+
+fn minute_at(age: Int) -> Text { "{date_at(run_ms - age)} {clock_at(run_ms - age)[..5]} UTC" }
 
 // Some modems differ only in their first byte, and some only in their last.
 fn mac_of(modem: Int) -> Text { "{(modem / 4 * 17).hex(2)}:00:1b:2c:3d:a{modem % 4}" }
@@ -227,6 +251,7 @@ fn Line.names(self, node: Int) -> Bool {
 fn Line.problem(self) -> Text? {
   match self {
     :event(reading) if ages[reading.time] < 0 => "the event is dated after the digest's time"
+    :event(reading) if ages[reading.time] > age_of_2010 => "the event is dated before 2010"
     :damaged(damage, _) => damage.message
     :event(_) | :comment | :blank => none
   }
