@@ -19,8 +19,8 @@
 8. A run that exits with 0 or 1 has sent or written every technician's digest, whole, and the
    summary too, if `--supervisor` names an address that isn't in the roster.
 9. Nobody is mailed from logs that hold no usable event.
-10. An event that's dated after the digest's time never changes which modems are listed, or what's
-    said of them.
+10. A log line that's dated after the digest's time, or before 2010, never changes which modems are
+    listed, or what's said of them.
 11. Exit code 0 means that no log was empty or ended in mid-line, that no line was skipped, that the
     run didn't start afresh, that no summary was left out, and that the logs weren't stale and left
     no gap after the remembered events.

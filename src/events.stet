@@ -38,7 +38,10 @@ pub table LineProblem | message: Str {
   bad_counts          | "expected channel counts such as 30/32"
   bad_change          | "expected an event such as status, lost 17,18 or restored 17"
   in_future           | "the event is dated after the digest's time"
+  before_2010         | "the event is dated before 2010"
 }
+
+const start_of_2010 = Moment.from_seconds(1_262_304_000)
 
 pub fn is_node_name(name: Str) -> Bool {
   not name.is_empty() and name.chars.all(c => not c.is_space() and not c.is_unsafe_to_print())
@@ -49,7 +52,9 @@ pub fn usable_event(line: [u8], now: Moment) -> Event? {
   claim before parse_event(parsed) { parsed == line }
 
   // A line that parses is refused only for its date, and is changed only if it has no LF.
-  claim fails == (parse_event failed _ or any parse_event returned some(event) { event.at > now })
+  claim fails
+    == (parse_event failed _
+      or any parse_event returned some(event) { event.at > now or not is_credible(event) })
   claim if succeeds and line.ends_with("\n") {
     any parse_event returned parsed { result == parsed }
   }
@@ -64,6 +69,9 @@ pub fn usable_event(line: [u8], now: Moment) -> Event? {
 
   // A clock must be wrong, and this event would outrank every true one.
   if event.at > now { fail LineProblem.in_future }
+
+  // A clock must be unset, and a duration would count from then.
+  if event.at < start_of_2010 { fail LineProblem.before_2010 }
 
   // "lost 1" may be the start of "lost 17". The counts are whole, since a word follows them.
   if line.ends_with("\n") { event } else { Event { ..event, change: :status } }

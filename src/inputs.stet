@@ -3,7 +3,7 @@ import cli
 import io
 import streams
 import system
-import ./events { Event, LineProblem, Node, node_in_damaged, usable_event }
+import ./events { Event, LineProblem, Node, is_credible, node_in_damaged, usable_event }
 import ./roster { Assignment, RosterError, parse_roster }
 
 pub data InputError { message: Text }
@@ -46,7 +46,7 @@ pub fn read_roster(file: cli.File) -> List<Assignment> {
 }
 
 // A damaged line is reported and skipped, so that it doesn't cost everyone their digest. An event
-// that's dated after `now` counts as one.
+// that's dated after `now`, or isn't credible, counts as one.
 pub fn read_logs(files: [cli.File], now: Moment) -> Logs {
   // Every log is read once, in the order given, which is what decides a tie.
   claim before Logs.add_file(_, file, _) {
@@ -57,10 +57,10 @@ pub fn read_logs(files: [cli.File], now: Moment) -> Logs {
     Logs.add_file.calls.size == files.size and Logs.add_file never failed
   }
 
-  // Every line is judged by the same time, and no later event gets through.
+  // Every line is judged by the same time, and no such event gets through.
   claim before Logs.add_file(_, _, limit) { limit == now }
   claim if succeeds {
-    every event in result.events { event.at <= now }
+    every event in result.events { event.at <= now and is_credible(event) }
   }
 
   // No usable event is dropped, added or moved, and each damaged line is counted.
@@ -97,7 +97,10 @@ fn Logs.add_file(edit self, file: cli.File, now: Moment) -> LogFile {
   }
 
   claim before usable_event(_, limit) { limit == now }
-  claim every event in @events { (old @events).has(event) or event.at <= now }
+  claim every event in @events {
+    (old @events).has(event) or (event.at <= now and is_credible(event))
+  }
+
   claim before io.reader(path) { identical(path, file.path()) }
   claim if succeeds { each_line_with_ending returned _ }
 
