@@ -1363,3 +1363,39 @@ test "the first moment of 2010 is usable, and logs exactly 24 hours old aren't s
       == CommandResult { stdout: "wrote 1 digest to out.mbox\n" }
   })
 }
+
+const dry_runs_mail = """
+  From dry-run Tue Jan  5 23:00:00 2027
+  Date: Tue, 05 Jan 2027 23:00:00 +0000
+  From: noc@cable.example
+  To: ann@cable.example
+  Subject: Partial service 2027-01-05: 0 modems on reduced bonding
+
+  Modems on reduced bonding at 2027-01-05 23:00 UTC
+
+  Node N1: 0 reduced, 0 offline, of 1 modem in the logs
+
+
+  """
+
+const sues_mail = """
+  Date: Wed, 06 Jan 2027 10:00:00 +0000
+  From: sue@cable.example
+  To: noc@cable.example
+  Subject: Work on N1
+
+  The amplifier is to be replaced on Friday.
+
+
+  """
+
+test "a dry run won't replace mail that was added to an earlier dry run's" with scenarios {
+  with_tool(() => {
+    mailbox = "{dry_runs_mail}From sue@cable.example Wed Jan  6 10:00:00 2027\n{sues_mail}"
+    write_file("out.mbox", mailbox)
+    result = dry_run("{saving} day.log")
+    expect result.exit_code == 2 and result.stdout == ""
+    expect result.stderr.starts_with("{afresh_warning}partial-digest: out.mbox exists, and ")
+    expect read_file("out.mbox") == mailbox and read_file_bytes("plant.state") is none
+  })
+}
