@@ -36,6 +36,7 @@
 18. The summary's counts for a node are those that its digests give, and its subject's total is the
     sum of its reduced counts.
 19. Without `--supervisor` there's no summary, and a run is just as if the option didn't exist.
+20. A dry run that finds anyone else's mail in its mailbox leaves that file untouched.
 
 ## Other rules that a user would notice
 - Without `--state`, a modem that's in none of the given logs isn't listed, even if it was reduced
@@ -91,8 +92,13 @@
   that's refused for good is tried only once.
 - A relay that greets us and then hangs, or puts off every mail, is tried for each technician. A
   hang costs 10 to 15 minutes for each of them.
-- A dry run replaces its mailbox, and refuses a file that's neither empty nor an earlier dry run's.
-  So `--dry-run logs/*.log` replaces the first log if that's empty.
+- A dry run replaces any empty file, so `--dry-run logs/*.log` replaces the first log if that's
+  empty.
+- Someone else's message in a mailbox is known by a line that begins with `From `, but not with
+  `From dry-run `, or by a header field that follows a blank line, as when it has no separator.
+- The mailbox is looked at before the state is saved, and again just before it's written. Mail that
+  only the second look finds gives exit 3. The file isn't locked, so mail that's added after that
+  look is lost.
 - A closed output pipe ends the run. So with `| head -1`, two technicians are mailed, and only one
   of them is named. With `--state`, the line about saving comes first, so one is mailed, unnamed.
 - If standard output can't be written, as on a full disk, the digests are still delivered, and a run

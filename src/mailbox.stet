@@ -6,6 +6,7 @@ import extra/mbox
 
 // This is the sender on each separator line, which is how a later run knows the file.
 const dry_run_sender = "dry-run"
+const separator_start: Text = "From {dry_run_sender} "
 
 // Replaces the file, all or nothing. Check `may_replace` first.
 pub fn save_mailbox(path: Path, mails: [smtp.Mail], now: Moment) {
@@ -18,14 +19,34 @@ pub fn save_mailbox(path: Path, mails: [smtp.Mail], now: Moment) {
   })
 }
 
-// Only an empty file or an earlier dry run may be replaced. Otherwise `--dry-run logs/*.log` would
-// destroy the first log, and naming a real mailbox would destroy its mail.
+// Only an empty file, or one with only dry runs' mails, may be replaced. Otherwise `--dry-run
+// logs/*.log` would destroy the first log, and naming a real mailbox would destroy its mail.
 pub fn may_replace(path: Path) -> Bool {
   stat = io.stat(path) else return true
   if stat.kind is not :file { return false }
-  opening = "From {dry_run_sender} "
-  stat.size == 0
-    or (io.open(path).read_exact(0, opening.size) is some(found) and found == opening.bytes)
+  if stat.size == 0 { return true }
+  file = io.open(path)
+  file.read_exact(0, separator_start.size) is some(found)
+    and found == separator_start.bytes
+    and not has_other_mail(file)
+}
+
+// `mbox.Reader` would take a message with an odd separator, or none, for part of the one before.
+// In a dry run's mail, every "From " line is quoted, and no paragraph begins like a header field.
+fn has_other_mail(file: io.File) -> Bool {
+  var is_found = false, is_after_blank = false
+  file.each_line(line => {
+    begins_message = line.starts_with("From ") or (is_after_blank and is_header_field(line))
+    if begins_message and not line.starts_with(separator_start) { is_found = true }
+    is_after_blank = line.is_empty()
+  })
+
+  is_found
+}
+
+fn is_header_field(line: [u8]) -> Bool {
+  (name, value) = line.cut(':')
+  value is not none and not name.has(' ')
 }
 
 fn entry_for(mail: smtp.Mail, now: Moment, unique_id: Str) -> List<u8> {

@@ -537,7 +537,9 @@ fn check_mailbox(file: cli.File) {
   // A mailbox that can't be looked at is a failed delivery, which `write_dry_run` reports.
   is_replaceable = may_replace(file.path()) catch io.Error(_) { return }
   if not is_replaceable {
-    fail InputError { message: "{file.text()} exists, and isn't an earlier dry run's mailbox" }
+    fail InputError {
+      message: "{file.text()} exists, and isn't an earlier dry run's mailbox, or has other mail too",
+    }
   }
 }
 

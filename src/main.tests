@@ -423,7 +423,7 @@ test "a dry run won't replace an input or someone's mail" with scenarios {
     name = each("day.log", "roster.csv", "inbox")
     before = read_file(name)
     expect run_command("{usual} --dry-run {name} day.log")
-      == refusal("{name} exists, and isn't an earlier dry run's mailbox")
+      == refusal("{name} exists, and isn't an earlier dry run's mailbox, or has other mail too")
     expect read_file(name) == before
   })
 }
