@@ -1299,6 +1299,19 @@ test "a missed night is reported, and its log can be given to the next run" with
       "  00:1a:2b:00:00:03  31/32  for 2d 14h  lost 4  last seen 2027-01-05",
       "  00:1a:2b:00:00:04  31/32  for 15h 00m  lost 9",
     ]
+
+    // A garbled line doesn't clear a remembered modem.
+    write_file(
+      "jan08.log",
+      """
+        2027-01-08T07:00:00Z N1 00:1a:2b:00:00:02 32/32 status
+        2027-01-08T09:00:00Z N1 00:1a:2b:00:00:04 30/3 lost 18
+
+        """,
+    )
+    result = night("2027-01-08T23:00:00Z", "{saving} jan08.log")
+    expect result.exit_code == 1 and result.stderr.starts_with("jan08.log:2: skipped: ")
+    expect result.stdout == "saved 4 modems (2 reduced, 0 offline) to plant.state\n{wrote}"
   })
 }
 
@@ -1361,6 +1374,22 @@ test "the first moment of 2010 is usable, and logs exactly 24 hours old aren't s
     )
     expect night("2027-01-06T23:00:00Z", "edge.log")
       == CommandResult { stdout: "wrote 1 digest to out.mbox\n" }
+  })
+}
+
+test "an event with impossible counts is skipped, and doesn't clear a modem" with scenarios {
+  with_tool(() => {
+    write_file("day.log", log_of(["08:00 N1 a 31/32 lost 17", "09:00 N1 a 30/3 lost 18"]))
+    write_file("roster.csv", "node,email\nN1,ann@x.example\n")
+    expect dry_run("day.log") == CommandResult {
+      exit_code: 1,
+      stdout: "wrote 1 digest to out.mbox\n",
+      stderr: "day.log:2: skipped: more channels are bonded than provisioned\n"
+        + "partial-digest: skipped 1 damaged line\n",
+    }
+
+    expect saved_mails()[0].1
+      == "{bad_line_opening}  00:00:00:00:00:0a  31/32  for 15h 00m  lost 17\n"
   })
 }
 
