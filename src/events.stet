@@ -25,8 +25,11 @@ pub data Event {
   change: Change,
 }
 
-// 2010 began 14,610 days after 1970 did.
-pub spec fn is_credible(event: Event) -> Bool { event.at - Moment.epoch() >= 14_610 * 24h }
+// True if a modem could really have had this event. 2010 began 14,610 days after 1970 did.
+// This isn't a rule of `Event`, since older state files may remember events that break it.
+pub spec fn is_credible(event: Event) -> Bool {
+  event.at - Moment.epoch() >= 14_610 * 24h and event.bonded <= event.provisioned
+}
 
 pub table LineProblem | message: Str {
   not_utf8            | "the line isn't UTF-8"

@@ -73,7 +73,7 @@ claim before make_mails(digests, summary, context) {
 claim before mail.send(_, _, _) { did_the_logs_have_events() }
 claim before save_mailbox(_, _, _) { did_the_logs_have_events() }
 
-// No event from before 2010 reaches a modem, and so a mail or the state file.
+// No line that's dated before 2010, or has impossible counts, reaches a mail or the state file.
 claim before report_events(events, _, _) {
   every event in events { is_credible(event) }
 }

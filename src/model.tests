@@ -67,6 +67,7 @@ const bad_layout = "expected TIME NODE MODEM BONDED/PROVISIONED EVENT"
 const bad_clock = "expected a time such as 2027-01-06T08:15:00Z"
 const bad_modem = "expected a MAC address such as 00:1a:2b:3c:4d:5e"
 const bad_numbers = "expected channel counts such as 30/32"
+const bad_bonding = "more channels are bonded than provisioned"
 const bad_change = "expected an event such as status, lost 17,18 or restored 17"
 
 type Line = event(Reading) | damaged(Damage, NodeId) | comment | blank
@@ -252,6 +253,7 @@ fn Line.problem(self) -> Text? {
   match self {
     :event(reading) if ages[reading.time] < 0 => "the event is dated after the digest's time"
     :event(reading) if ages[reading.time] > age_of_2010 => "the event is dated before 2010"
+    :event(reading) if reading.bonded > reading.provisioned => bad_bonding
     :damaged(damage, _) => damage.message
     :event(_) | :comment | :blank => none
   }
