@@ -19,8 +19,8 @@
 8. A run that exits with 0 or 1 has sent or written every technician's digest, whole, and the
    summary too, if `--supervisor` names an address that isn't in the roster.
 9. Nobody is mailed from logs that hold no usable event.
-10. A log line that's dated after the digest's time, or before 2010, never changes which modems are
-    listed, or what's said of them.
+10. A log line that's dated after the digest's time or before 2010, or has more channels bonded than
+    provisioned, never changes which modems are listed, or what's said of them.
 11. Exit code 0 means that no log was empty or ended in mid-line, that no line was skipped, that the
     run didn't start afresh, that no summary was left out, and that the logs weren't stale and left
     no gap after the remembered events.
@@ -47,6 +47,8 @@
 - "May be incomplete" counts only the lines of the given logs, and not an earlier night's.
 - A state file is refused if it can't be read, wasn't saved by this program, is empty, damaged or
   cut short, is also the mailbox, or holds an event that's dated after the digest's time.
+- A state file is used as it is, even if it remembers an event from before 2010, or one with more
+  channels bonded than provisioned. The latter counts as full bonding.
 - If another run saves the state file after this one has read it, this one can't save, and exits 2.
   So neither's events are lost without a word.
 - A duration is in days and hours from 48 hours on, rounded down. "Last seen" takes more than 24

@@ -42,6 +42,7 @@ pub table LineProblem | message: Str {
   bad_change          | "expected an event such as status, lost 17,18 or restored 17"
   in_future           | "the event is dated after the digest's time"
   before_2010         | "the event is dated before 2010"
+  too_many_bonded     | "more channels are bonded than provisioned"
 }
 
 const start_of_2010 = Moment.from_seconds(1_262_304_000)
@@ -54,7 +55,7 @@ pub fn is_node_name(name: Str) -> Bool {
 pub fn usable_event(line: [u8], now: Moment) -> Event? {
   claim before parse_event(parsed) { parsed == line }
 
-  // A line that parses is refused only for its date, and is changed only if it has no LF.
+  // A line that parses is refused only for its date or counts, and changed only if it has no LF.
   claim fails
     == (parse_event failed _
       or any parse_event returned some(event) { event.at > now or not is_credible(event) })
@@ -75,6 +76,9 @@ pub fn usable_event(line: [u8], now: Moment) -> Event? {
 
   // A clock must be unset, and a duration would count from then.
   if event.at < start_of_2010 { fail LineProblem.before_2010 }
+
+  // A count must be garbled, and this would pass for full bonding.
+  if event.bonded > event.provisioned { fail LineProblem.too_many_bonded }
 
   // "lost 1" may be the start of "lost 17". The counts are whole, since a word follows them.
   if line.ends_with("\n") { event } else { Event { ..event, change: :status } }
@@ -111,7 +115,7 @@ pub fn node_in_damaged(line: [u8]) -> Node? {
   if is_before_modem or is_after_time { Node.of(name) } else { none }
 }
 
-// The node of an event that's skipped only for its date is always found.
+// The node of an event that's skipped only for its date or counts is always found.
 pub proof fn parsed_node_is_found(line: [u8]) {
   claim if (parse_event(line) catch _ { none }) is some(event) {
     node_in_damaged(line) == event.node

@@ -1393,6 +1393,25 @@ test "an event with impossible counts is skipped, and doesn't clear a modem" wit
   })
 }
 
+test "a state file is used as it is, even if it remembers what would now be skipped"
+    with scenarios {
+  with_tool(() => {
+    unset = Event { ..events_of(["08:00 N1 a 31/32 lost 17"])[0], at: Moment.epoch() }
+    garbled = events_of(["08:00 N1 b 31/32 lost 17", "09:00 N1 b 30/3 lost 18"])
+    write_file("plant.state", encode_state(replay(garbled + [unset]).values()))
+    write_file("more.log", log_of(["12:00 N2 c 4/4 status"]))
+    expect dry_run("{saving} more.log") == CommandResult {
+      stdout: "saved 3 modems (1 reduced, 0 offline) to plant.state\nwrote 2 digests to out.mbox\n",
+    }
+
+    expect saved_mails()[0].1.lines()[1..4] == [
+      "",
+      "Node N1: 1 reduced, 0 offline, of 2 modems in the logs",
+      "  00:00:00:00:00:0a  31/32  for 20824d 23h  lost 17  last seen 1970-01-01",
+    ]
+  })
+}
+
 const dry_runs_mail = """
   From dry-run Tue Jan  5 23:00:00 2027
   Date: Tue, 05 Jan 2027 23:00:00 +0000
