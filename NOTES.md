@@ -1,10 +1,7 @@
 # Notes
 
 ## Open questions
-- What if the `--supervisor` address is also in the roster? The summary would be that technician's
-  second mail, and would cover other people's nodes, which rules 4 and 5 forbid. So they get just
-  their digest, the engineer is told that the summary was left out, and the run exits 1. Refusing
-  the run would cost everyone their digest. Should such a supervisor get both mails?
+None.
 
 ## Rules that must always hold
 1. A modem is listed if and only if its last known bonded count is below its provisioned count and
@@ -79,6 +76,8 @@
   `--supervisor`. If another option is repeated, its last value is used.
 - Addresses that differ only in case are one technician. Two aliases of one mailbox are two. The
   supervisor's address is compared with the roster's in the same way.
+- A supervisor who is in the roster gets only their digest. The engineer is told that the summary
+  was left out, and the run exits 1.
 - A technician with nothing to fix still gets a digest.
 - A digest has its nodes in the roster's order, and each node's longest-reduced modems first. Its
   times and its subject's date are in UTC.

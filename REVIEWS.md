@@ -1,4 +1,6 @@
 # Reviews
+The owner has decided on gaps 1 to 18 below. Gaps 11 to 15 are closed, and the others stay as the
+program works.
 
 ## 2027-01-07, of 76872b6
 **No bug found.** All of this was tried on the built program:
