@@ -126,7 +126,7 @@ claim before deliver(_, _) {
 // state file that's missing, before any mail leaves. `run` claims that, and nothing else delivers.
 claim never uses deliver except [run]
 
-// So are stale logs, and the mails are made with their newest event's time.
+// Stale logs are reported first too, and the mails are made with the newest event's time.
 claim before make_mails(_, _, context) { was_staleness_reported(context) }
 
 // So is a gap after the remembered events.
@@ -537,9 +537,8 @@ fn check_mailbox(file: cli.File) {
   // A mailbox that can't be looked at is a failed delivery, which `write_dry_run` reports.
   is_replaceable = may_replace(file.path()) catch io.Error(_) { return }
   if not is_replaceable {
-    fail InputError {
-      message: "{file.text()} exists, and isn't an earlier dry run's mailbox, or has other mail too",
-    }
+    reason = "isn't an earlier dry run's mailbox, or has other mail too"
+    fail InputError { message: "{file.text()} exists, and {reason}" }
   }
 }
 
