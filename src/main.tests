@@ -102,6 +102,25 @@ test "of two events at the same time in different logs, the log that's given lat
   })
 }
 
+test "a spreadsheet's roster is served, with one mail for each address whatever its case"
+    with scenarios {
+  with_tool(() => {
+    write_file(
+      "roster.csv",
+      "\u{feff}Name, Email ,Node\r\n\"Lee, Ann\",ann@x.example,N1\r\n"
+        + "Ann,ANN@X.example,N2\r\nBo,bo@x.example,N2\r\n",
+    )
+    write_file("day.log", log_of(["08:00 N1 a 31/32 lost 17", "09:00 N2 b 0/32 status"]))
+    expect dry_run("day.log") == CommandResult { stdout: "wrote 2 digests to out.mbox\n" }
+    expect saved_letters().map(letter => (letter.to, letter.body.count("Node ")))
+      == [("ann@x.example", 2), ("bo@x.example", 1)]
+
+    result = dry_run("--supervisor BO@x.example day.log")
+    expect result.exit_code == 1 and result.stdout == "wrote 2 digests to out.mbox\n"
+    expect result.stderr.starts_with("partial-digest: the summary is left out, ")
+  })
+}
+
 test "a node that isn't in the roster is reported once, and is in nobody's digest" with scenarios {
   with_tool(() => {
     write_file("more.log", log_of(["08:00 N9 d 7/8 lost 1", "08:00 N9 e 7/8 lost 1"]))
@@ -831,6 +850,46 @@ test "--save saves nothing if the mailbox is refused, and saves if it can't be w
     result = run_command("{usual} {saving} --dry-run {mailbox} day.log")
     expect result.exit_code == 3
     expect result.stdout == "saved 3 modems (1 reduced, 1 offline) to plant.state\n"
+  })
+}
+
+test "of two events at the same time, the one in the later log is saved, over a remembered one too"
+    with scenarios {
+  with_tool(() => {
+    write_file("roster.csv", "node,email\nN1,ann@x.example\n")
+    write_file("a.log", "2027-01-06T13:00:00Z N1 00:1a:2b:00:00:01 31/32 lost 4\n")
+    write_file("b.log", "2027-01-06T14:00:00+01:00 N1 001A.2B00.0001 32/32 status\r\n")
+    wrote = "wrote 1 digest to out.mbox\n"
+    expect dry_run("{saving} a.log b.log") == CommandResult {
+      exit_code: 1,
+      stdout: "saved 1 modem (0 reduced, 0 offline) to plant.state\n{wrote}",
+      stderr: afresh_warning,
+    }
+
+    expect dry_run("{saving} b.log a.log")
+      == CommandResult { stdout: "saved 1 modem (1 reduced, 0 offline) to plant.state\n{wrote}" }
+  })
+}
+
+test "a state that's saved outlasts a mailbox that can't be written, and later refusals"
+    with scenarios {
+  with_tool(() => {
+    write_file("plant.state", state_after(["13:00 N1 1 31/32 lost 4"]))
+    write_file("more.log", "2027-01-06T15:00:00Z N1 00-00-00-00-00-01 0/32 status\n")
+    before = read_file_bytes("plant.state")
+    expect run_command("{usual} {saving} --dry-run gone/out.mbox more.log") == CommandResult {
+      exit_code: 3,
+      stdout: "saved 1 modem (0 reduced, 1 offline) to plant.state\n",
+      stderr: "partial-digest: the mailbox wasn't written: gone/out.mbox: no such file or folder\n",
+    }
+
+    after = read_file_bytes("plant.state")
+    expect after != before
+    expect run_command("{usual} {saving} day.log")
+      == refusal("--save needs both --state and --dry-run (see --help)")
+    expect run_command("{usual} {saving} --dry-run ./plant.state day.log")
+      == refusal("the state file plant.state is also the mailbox")
+    expect read_file_bytes("plant.state") == after
   })
 }
 
