@@ -93,11 +93,11 @@ spec fn was_summary_delivered() -> Bool {
 
 spec fn was_summary_left_out(options: Options) -> Bool {
   was_warned(left_out_warning) and any read_roster returned rows {
-    options.supervisor is some(address) and is_in_roster(address, rows)
+    options.supervisor is some(address) and is_address_rostered(address, rows)
   }
 }
 
-spec fn is_in_roster(address: Str, rows: [Assignment]) -> Bool {
+spec fn is_address_rostered(address: Str, rows: [Assignment]) -> Bool {
   any row in rows { identity(row.address) == address.lower_ascii() }
 }
 
@@ -202,7 +202,7 @@ spec fn were_missing_nodes_reported() -> Bool {
 }
 
 spec fn is_rostered_or_reported(node: Str, rows: [Assignment]) -> Bool {
-  is_rostered(node, rows) or was_warned("node {node} is in the logs but not in the roster")
+  is_node_rostered(node, rows) or was_warned("node {node} is in the logs but not in the roster")
 }
 
 spec fn were_flawed_files_reported() -> Bool {
@@ -233,11 +233,11 @@ spec fn were_inputs_sound() -> Bool {
     any read_logs returned logs {
       logs.skipped_lines == 0
         and (every file in logs.files { not file.is_empty and not file.is_cut_off })
-        and (every event in logs.events { is_rostered(event.node, rows) })
+        and (every event in logs.events { is_node_rostered(event.node, rows) })
         and any read_state returned state {
           state.missing_file is none and every event: Event {
             if is_still_reduced(event, logs.events, state.remembered) {
-              is_rostered(event.node, rows)
+              is_node_rostered(event.node, rows)
             }
           }
         }
@@ -253,10 +253,10 @@ spec fn were_logs_fresh() -> Bool {
 }
 
 spec fn was_staleness_reported(context: Context) -> Bool {
-  if context.stale_since is some(newest) {
+  if context.newest_if_stale is some(newest) {
     was_warned(stale_warning(newest)) and any read_logs returned logs {
       any read_state returned state {
-        is_stale_since(newest, logs.events, state.remembered, context.now)
+        is_newest_and_stale(newest, logs.events, state.remembered, context.now)
       }
     }
   } else {
@@ -280,7 +280,7 @@ spec fn was_gap_reported() -> Bool {
   }
 }
 
-spec fn is_rostered(node: Str, rows: [Assignment]) -> Bool {
+spec fn is_node_rostered(node: Str, rows: [Assignment]) -> Bool {
   any row in rows { row.node == node }
 }
 

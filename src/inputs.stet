@@ -5,8 +5,7 @@ import streams
 import system
 import ./events { Event, LineProblem, Node, is_credible, node_in_damaged, usable_event }
 import ./roster { Assignment, RosterError, parse_roster }
-
-pub data InputError { message: Text }
+import ./outcome { Refusal }
 
 pub data Logs {
   events: List<Event> = [],
@@ -41,7 +40,7 @@ pub fn read_roster(file: cli.File) -> List<Assignment> {
       RosterError(mistake) => "{file.text()}: {mistake.message}"
     }
 
-    fail InputError { message }
+    fail Refusal { message }
   }
 }
 
@@ -77,7 +76,7 @@ pub fn read_logs(files: [cli.File], now: Moment) -> Logs {
   for index, file in files {
     invariant Logs.add_file.calls.size == index and Logs.add_file never failed
 
-    found = logs.add_file(file, now) catch e { fail InputError { message: "{e.unquoted()}" } }
+    found = logs.add_file(file, now) catch e { fail Refusal { message: "{e.unquoted()}" } }
     logs.files.push(found)
   }
 

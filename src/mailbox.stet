@@ -51,7 +51,7 @@ fn is_header_field(line: [u8]) -> Bool {
 
 fn entry_for(mail: smtp.Mail, now: Moment, unique_id: Str) -> List<u8> {
   var message = "", entry = List<u8>()
-  mail.write(now, unique_id, edit message) catch _ { panic("a digest's headers are always valid") }
+  mail.write(now, unique_id, edit message) catch _ { panic("a mail's headers are always valid") }
 
   // SMTP ends its lines with CR LF, and mailbox files with LF.
   bytes = message.replace("\r\n", "\n").into_bytes()

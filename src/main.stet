@@ -10,16 +10,19 @@ import system
 import server/mail
 import ./digests { Digest, has_distinct_recipients, plan_digests }
 import ./events { Event, Node, is_credible }
-import ./inputs { InputError, LogFile, read_logs, read_roster }
+import ./inputs { LogFile, read_logs, read_roster }
 import ./mailbox { may_replace, save_mailbox }
 import ./modems { Modem, Modems, is_last_known }
 import ./nodes { NodeReport, Plant, nodes_with_reduced, report_events, report_on }
-import ./recency { Gap, find_gap, follows_on, has_fresh_event, is_gap, is_stale_since, stale_since }
+import ./recency {
+  Gap, find_gap, follows_on, has_fresh_event, is_gap, is_newest_and_stale, newest_if_stale,
+}
 import ./relay { deliver, did_the_relay_fail_everyone, open_relay }
 import ./roster { Assignment, identity, is_technician, unrostered_nodes }
 import ./state_file { read_state, save_state }
 import ./summary { Summary, plan_summary }
 import ./wording { Context, carries, format_time, shows, summary_mail, to_mail }
+import ./outcome { Outcome, Refusal }
 
 // Mails each field technician a digest of the modems on their nodes that have reduced bonding.
 // It sends through the relay whose HOST:PORT is in the variable SMTP. If the relay needs a login,
@@ -48,13 +51,6 @@ Options is cli.Cli {
   state as "--state FILE",
   dry_run as "--dry-run MBOX",
   now as "--now TIME"
-}
-
-table Outcome             | exit_code: u8 {
-  delivered               | 0
-  delivered_with_warnings | 1
-  not_started             | 2
-  not_all_delivered       | 3
 }
 
 // Each mail that's sent or written is a digest or a summary of the roster, the logs and the state
@@ -95,7 +91,7 @@ claim before to_mail(_, context) {
 // technician.
 claim before summary_mail(summary, _) {
   (any cli.read<Options> returned options { options.supervisor == summary.to.as_str() })
-    and every read_roster returned rows { not is_in_roster(summary.to.as_str(), rows) }
+    and every read_roster returned rows { not is_address_rostered(summary.to.as_str(), rows) }
 }
 
 // Nobody gets two mails.
@@ -224,7 +220,7 @@ fn main() -> u8 {
     or did_the_relay_fail_everyone()
 
   options = cli.read<Options>("partial-digest") catch e { return cli.report(e) }
-  outcome = run(options) catch InputError(e) {
+  outcome = run(options) catch Refusal(e) {
     warn(e.message)
     Outcome.not_started
   }
@@ -257,21 +253,19 @@ fn run(options: Options) -> Outcome {
   claim before deliver(_, _) { were_flawed_files_reported() }
 
   for option in ["--roster", "--state", "--supervisor"] {
-    if is_repeated(option) {
-      fail InputError { message: "{option} can be given only once" }
-    }
+    if is_repeated(option) { fail Refusal { message: "{option} can be given only once" } }
   }
 
   sender = smtp.Address.parse(options.sender)
-    else fail InputError { message: "--from has to be an email address" }
+    else fail Refusal { message: "--from has to be an email address" }
   supervisor = parse_supervisor(options.supervisor)
   assignments = read_roster(options.roster)
   now = options.now else Clock.now()
   state = read_state(options.state, options.dry_run, now)
   logs = read_logs(options.logs, now)
-  stale = stale_since(logs.events, state.remembered, now)
+  stale = newest_if_stale(logs.events, state.remembered, now)
   gap = find_gap(logs.events, state.remembered)
-  context = Context { sender, now, skipped_lines: logs.skipped_lines, stale_since: stale }
+  context = Context { sender, now, skipped_lines: logs.skipped_lines, newest_if_stale: stale }
 
   spec events = logs.events
   spec skipped_nodes = logs.skipped_nodes
@@ -286,12 +280,12 @@ fn run(options: Options) -> Outcome {
   }
 
   unrostered.add_all(unrostered_nodes([], troubled, assignments))
-  prove every node in troubled { is_rostered(node, assignments) or unrostered.has(node) }
+  prove every node in troubled { is_node_rostered(node, assignments) or unrostered.has(node) }
   prove every event in events {
-    is_rostered(event.node, assignments) or unrostered.has(event.node)
+    is_node_rostered(event.node, assignments) or unrostered.has(event.node)
   }
 
-  prove every node in skipped_nodes { is_rostered(node, assignments) or unrostered.has(node) }
+  prove every node in skipped_nodes { is_node_rostered(node, assignments) or unrostered.has(node) }
 
   // A technician may get only one mail, and only about their own nodes.
   is_summary_left_out = supervisor is some(address) and is_technician(address, assignments)
@@ -325,8 +319,8 @@ fn run(options: Options) -> Outcome {
 
   // The export failed or these are the wrong files, and the digests would say that all is well.
   if not has_events {
-    if logs.skipped_lines == 0 { fail InputError { message: "the logs have no events" } }
-    fail InputError { message: "no line of the logs could be read" }
+    if logs.skipped_lines == 0 { fail Refusal { message: "the logs have no events" } }
+    fail Refusal { message: "no line of the logs could be read" }
   }
 
   digests = plan_digests(assignments, plant.reports)
@@ -393,8 +387,7 @@ fn is_repeated(option: Str) -> Bool {
 
 fn parse_supervisor(option: Text?) -> smtp.Address? {
   text = try option
-  smtp.Address.parse(text)
-    else fail InputError { message: "--supervisor has to be an email address" }
+  smtp.Address.parse(text) else fail Refusal { message: "--supervisor has to be an email address" }
 }
 
 const left_out_warning =
@@ -508,7 +501,7 @@ fn make_mails(digests: [Digest], summary: Summary?, context: Context) -> List<sm
   mails
 }
 
-// Saves the state, if there's a file for it. Returns whether the digests may be delivered.
+// Saves the state, if there's a file for it. Returns whether the mails may be delivered.
 fn remember(state_file: cli.File?, snapshot: Snapshot, take plant: Plant) -> Bool {
   claim if fails { save_state failed _ and save_state never returned _ }
   claim if succeeds and result { state_file is none or save_state returned :saved }
@@ -538,7 +531,7 @@ fn check_mailbox(file: cli.File) {
   is_replaceable = may_replace(file.path()) catch io.Error(_) { return }
   if not is_replaceable {
     reason = "isn't an earlier dry run's mailbox, or has other mail too"
-    fail InputError { message: "{file.text()} exists, and {reason}" }
+    fail Refusal { message: "{file.text()} exists, and {reason}" }
   }
 }
 

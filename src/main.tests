@@ -1005,7 +1005,8 @@ fn check_nights_against_model(nights: [(Day, Bool)]) {
         since = checkpoint()
         result = if is_sent { send_with_state(arguments) } else { dry_run("{saving} {arguments}") }
         expect result.exit_code == (if warnings.is_empty() { 0 } else { 1 })
-        expect result.stderr == warnings and result.stdout.starts_with(memory.expected_summary())
+        expect result.stderr == warnings
+          and result.stdout.starts_with(memory.expected_save_report())
         expect (if is_sent { sent_letters(since) } else { saved_letters() }) == mails
       }
     }

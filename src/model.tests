@@ -309,7 +309,7 @@ fn Memory.gap_before(self, day: Day) -> (Int, Int)? {
 fn Memory.latest_readings(self) -> List<Reading> { histories_in(@readings).map(latest) }
 
 // What a run prints when it has saved this.
-pub fn Memory.expected_summary(self) -> Text {
+pub fn Memory.expected_save_report(self) -> Text {
   modems = @latest_readings()
   reduced = modems.count(last => last.is_reduced())
   offline = modems.count(last => last.bonded == 0)

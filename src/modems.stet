@@ -3,6 +3,8 @@ import ./events { Channel, Event, Mac }
 
 pub type Service = full | reduced | offline
 
+// More channels bonded than provisioned count as full. A log line with such counts is skipped, so
+// only a state file that an older version saved can still hold them.
 pub fn service_after(event: Event) -> Service {
   if event.bonded == 0 { return :offline }
   if event.bonded < event.provisioned { :reduced } else { :full }
@@ -202,6 +204,8 @@ spec fn goes_on_from(remembered: Modems, modem: Modem, events: [Event]) -> Bool 
 }
 
 spec fn is_reduced(event: Event) -> Bool { 0 < event.bonded < event.provisioned }
+
+// As in `service_after`, only an older version's state file can have more bonded than provisioned.
 spec fn is_full(event: Event) -> Bool { event.bonded > 0 and event.bonded >= event.provisioned }
 
 spec fn is_never_full_from(start: Moment, mac: Mac, events: [Event]) -> Bool {

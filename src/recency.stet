@@ -7,8 +7,8 @@ const max_silence = 24h
 
 // Returns the time of the newest event, given or remembered, if the logs are stale. Logs with no
 // event aren't called stale, since they stop the run.
-pub fn stale_since(events: [Event], remembered: Modems, now: Moment) -> Moment? {
-  claim if result is some(newest) { is_stale_since(newest, events, remembered, now) }
+pub fn newest_if_stale(events: [Event], remembered: Modems, now: Moment) -> Moment? {
+  claim if result is some(newest) { is_newest_and_stale(newest, events, remembered, now) }
   claim if result is none {
     events.is_empty() or has_fresh_event(events, remembered, now)
   }
@@ -44,7 +44,7 @@ pub spec fn has_fresh_event(events: [Event], remembered: Modems, now: Moment) ->
 }
 
 // True if this is the newest event's time, and it's more than 24 hours ago.
-pub spec fn is_stale_since(
+pub spec fn is_newest_and_stale(
   newest: Moment,
   events: [Event],
   remembered: Modems,

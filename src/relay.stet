@@ -3,7 +3,7 @@ import backoff
 import settings
 import smtp
 import server/mail
-import ./inputs { InputError }
+import ./outcome { Refusal }
 
 // `unknown` means that the relay had the whole mail and didn't confirm it, so it may arrive.
 // `relay_failed` means that it wasn't sent, and that no other mail would fare any better.
@@ -12,16 +12,16 @@ pub type Delivery = sent | not_sent(Text) | unknown(Text) | relay_failed(Text)
 pub fn open_relay(no_tls: Bool) -> mail.Relay {
   // This also refuses SMTP=log, under which the library would drop each mail and call it accepted.
   _ = (settings.peer("SMTP") catch _ { none })
-    else fail InputError { message: "set SMTP to the relay's HOST:PORT, or use --dry-run" }
+    else fail Refusal { message: "set SMTP to the relay's HOST:PORT, or use --dry-run" }
 
   has_login = settings.has("SMTP_LOGIN")
   if no_tls {
     if has_login {
-      fail InputError { message: "--no-tls can't be used with SMTP_LOGIN" }
+      fail Refusal { message: "--no-tls can't be used with SMTP_LOGIN" }
     }
 
     return mail.relay_plain("SMTP") catch _ {
-      fail InputError { message: "--no-tls is only for a relay on this machine" }
+      fail Refusal { message: "--no-tls is only for a relay on this machine" }
     }
   }
 
@@ -29,7 +29,7 @@ pub fn open_relay(no_tls: Bool) -> mail.Relay {
     relay = mail.relay("SMTP")
     if has_login { relay.with_login_from_env("SMTP_LOGIN") } else { relay }
   } catch e {
-    fail InputError { message: "{e}" }
+    fail Refusal { message: "{e}" }
   }
 }
 
@@ -61,7 +61,7 @@ pub fn deliver(relay: mail.Relay, message: smtp.Mail) -> Delivery {
   loop {
     match mail.send(relay, message, mail.Options {}) {
       :accepted(_) => return :sent
-      :partly_accepted(_) => panic("a digest has only one recipient")
+      :partly_accepted(_) => panic("a mail has only one recipient")
       :outcome_unknown(receipt) => return :unknown(reason(receipt))
       :rejected(receipt) => return given_up(receipt)
       // The library's :retry includes a refused login, and repeating that could lock the account.

@@ -1,28 +1,29 @@
 import ./samples { events_of }
 
-fn summary(roster: Str) -> List<Text> {
+fn technicians_in(roster: Str) -> List<Text> {
   technicians_of(parse_roster(roster)).map((_, technician) => {
     "{technician.address.as_str()} {technician.nodes.keys().join(" ")}"
   })
 }
 
 test "a technician may have several nodes, and a node several technicians" {
-  expect summary("node,email\nN1,ann@x.example\nN1,bo@x.example\nN2,ann@x.example\n")
+  expect technicians_in("node,email\nN1,ann@x.example\nN1,bo@x.example\nN2,ann@x.example\n")
     == ["ann@x.example N1 N2", "bo@x.example N1"]
 }
 
 test "a repeated row, or an address in another case, adds no technician" {
-  expect summary("node,email\nN1,Ann@x.example\nN1,Ann@x.example\nN2,ann@X.EXAMPLE\n")
+  expect technicians_in("node,email\nN1,Ann@x.example\nN1,Ann@x.example\nN2,ann@X.EXAMPLE\n")
     == ["Ann@x.example N1 N2"]
 }
 
 test "a spreadsheet's roster is read" {
-  expect summary("\u{feff}Name, Email ,Node\r\n\"Lee, Ann\", ann@x.example , N1\r\n,,\r\n \r\n")
-    == ["ann@x.example N1"]
+  expect technicians_in(
+    "\u{feff}Name, Email ,Node\r\n\"Lee, Ann\", ann@x.example , N1\r\n,,\r\n \r\n"
+  ) == ["ann@x.example N1"]
 }
 
 test "other columns may share a name" {
-  expect summary("Phone,node,Phone,email\n555-0100,N1,555-0101,ann@x.example\n")
+  expect technicians_in("Phone,node,Phone,email\n555-0100,N1,555-0101,ann@x.example\n")
     == ["ann@x.example N1"]
 }
 
@@ -48,7 +49,7 @@ test "other columns change nothing, wherever they are and whatever they hold" (
   var writer = csv.Writer.for_programs(',')
   writer.write_row(header)
   writer.write_row(row)
-  expect summary(writer.take_text()) == ["ann@x.example N1"]
+  expect technicians_in(writer.take_text()) == ["ann@x.example N1"]
 }
 
 test "a roster that has two columns for its nodes or its addresses is refused" {

@@ -3,9 +3,9 @@ import cli
 import file_changes { Snapshot }
 import file_details
 import io
-import ./inputs { InputError }
 import ./modems { Modem, Modems, is_keyed_by_mac }
 import ./state_format { StateProblem, decode_state, encode_state }
+import ./outcome { Refusal }
 
 pub data State {
   remembered: Modems,
@@ -118,6 +118,6 @@ fn is_one_file(first: Path, second: Path) -> Bool {
   }
 }
 
-fn refusal(file: cli.File, reason: Str) -> InputError {
-  InputError { message: "the state file {file.text()} {reason}" }
+fn refusal(file: cli.File, reason: Str) -> Refusal {
+  Refusal { message: "the state file {file.text()} {reason}" }
 }

@@ -12,7 +12,7 @@ pub data Context {
   now: Moment,
   skipped_lines: Size,
   // The time of the newest event, if the logs are stale.
-  stale_since: Moment? = none,
+  newest_if_stale: Moment? = none,
 }
 
 pub fn to_mail(digest: Digest, context: Context) -> smtp.Mail {
@@ -140,7 +140,7 @@ fn opening(context: Context) -> Text {
     text.add("This may be incomplete, because {lines} couldn't be read.\n")
   }
 
-  if context.stale_since is some(newest) {
+  if context.newest_if_stale is some(newest) {
     text.add("This may be out of date, because the newest event is from {format_time(newest)}.\n")
   }
 

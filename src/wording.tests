@@ -43,7 +43,13 @@ test "a digest says when log lines were skipped" {
 
 test "a mail that may be out of date says so after it says that it may be incomplete" {
   sender = smtp.Address.parse("noc@x.example") else panic("that's an address")
-  context = Context { sender, now: at("23:00") + 24h, skipped_lines: 1, stale_since: at("08:05") }
+  context = Context {
+    sender,
+    now: at("23:00") + 24h,
+    skipped_lines: 1,
+    newest_if_stale: at("08:05"),
+  }
+
   expect opening(context).lines()[1..] == [
     "This may be incomplete, because 1 log line couldn't be read.",
     "This may be out of date, because the newest event is from 2027-01-06 08:05 UTC.",
