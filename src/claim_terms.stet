@@ -293,7 +293,7 @@ spec fn did_a_delivery_fail() -> Bool {
 }
 
 spec fn was_something_refused(options: Options) -> Bool {
-  is_repeated returned true
+  command_line.is_repeated returned true
     or smtp.Address.parse(options.sender) is none
     or (options.supervisor is some(address) and smtp.Address.parse(address) is none)
     or read_roster failed _

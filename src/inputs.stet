@@ -1,11 +1,24 @@
-// Reads the roster and the logs from their files.
+// Reads all that a run is given: its addresses, the roster, the state file and the logs.
 import cli
 import io
+import smtp
 import streams
 import system
+import ./command_line { Options }
 import ./events { Event, LineProblem, Node, is_credible, node_in_damaged, usable_event }
-import ./roster { Assignment, RosterError, parse_roster }
 import ./outcome { Refusal }
+import ./roster { Assignment, RosterError, parse_roster }
+import ./state_file { State, read_state }
+
+pub data Inputs {
+  sender: smtp.Address,
+  supervisor: smtp.Address?,
+  assignments: List<Assignment>,
+  // The digest's time.
+  now: Moment,
+  state: State,
+  logs: Logs,
+}
 
 pub data Logs {
   events: List<Event> = [],
@@ -24,6 +37,22 @@ pub data LogFile {
 }
 
 const byte_order_mark = "\u{feff}"
+
+pub fn read_inputs(options: Options) -> Inputs {
+  sender = smtp.Address.parse(options.sender)
+    else fail Refusal { message: "--from has to be an email address" }
+  supervisor = parse_supervisor(options.supervisor)
+  assignments = read_roster(options.roster)
+  now = options.now else Clock.now()
+  state = read_state(options.state, options.dry_run, now)
+  logs = read_logs(options.logs, now)
+  Inputs { sender, supervisor, assignments, now, state, logs }
+}
+
+fn parse_supervisor(option: Text?) -> smtp.Address? {
+  text = try option
+  smtp.Address.parse(text) else fail Refusal { message: "--supervisor has to be an email address" }
+}
 
 pub fn read_roster(file: cli.File) -> List<Assignment> {
   // The rows are all that the parser found in the whole of this file.

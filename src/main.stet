@@ -8,12 +8,14 @@ import io
 import smtp
 import system
 import server/mail
+import ./command_line { Options, refuse_repeated_options }
 import ./digests { Digest, has_distinct_recipients, plan_digests }
 import ./events { Event, Node, is_credible }
-import ./inputs { LogFile, read_logs, read_roster }
+import ./inputs { Inputs, LogFile, read_inputs, read_logs, read_roster }
 import ./mailbox { may_replace, save_mailbox }
 import ./modems { Modem, Modems, is_last_known }
 import ./nodes { NodeReport, Plant, nodes_with_reduced, report_events, report_on }
+import ./outcome { Outcome, Refusal }
 import ./recency {
   Gap, find_gap, follows_on, has_fresh_event, is_gap, is_newest_and_stale, newest_if_stale,
 }
@@ -22,36 +24,6 @@ import ./roster { Assignment, identity, is_technician, unrostered_nodes }
 import ./state_file { read_state, save_state }
 import ./summary { Summary, plan_summary }
 import ./wording { Context, carries, format_time, shows, summary_mail, to_mail }
-import ./outcome { Outcome, Refusal }
-
-// Mails each field technician a digest of the modems on their nodes that have reduced bonding.
-// It sends through the relay whose HOST:PORT is in the variable SMTP. If the relay needs a login,
-// set SMTP_LOGIN to USER:PASSWORD@HOST.
-data Options {
-  logs: LogFiles,      // the modem event logs
-  roster: cli.File,    // CSV with the columns node and email
-  sender: Text,        // the address that the digests come from
-  supervisor: Text?,   // also mail this address a summary of the nodes with reduced modems
-  state: cli.File?,    // remember every modem in this file, from one run to the next
-  dry_run: cli.File?,  // write the digests to this mailbox file, and mail nobody
-  save: Bool,          // save the state file even in a dry run
-  now: Moment?,        // make the digests as of this time, and not the time of the run
-  no_tls: Bool,        // send without TLS, to a relay on this machine
-}
-  where not save or (state is not none and dry_run is not none),
-    "--save needs both --state and --dry-run"
-
-type LogFiles = List<cli.File> where it.size > 0
-
-Options is cli.Cli {
-  logs as "LOG",
-  roster as "--roster FILE",
-  sender as "--from ADDRESS",
-  supervisor as "--supervisor ADDRESS",
-  state as "--state FILE",
-  dry_run as "--dry-run MBOX",
-  now as "--now TIME"
-}
 
 // Each mail that's sent or written is a digest or a summary of the roster, the logs and the state
 // file that the command names.
@@ -252,17 +224,9 @@ fn run(options: Options) -> Outcome {
   claim before deliver(_, _) { were_missing_nodes_reported() }
   claim before deliver(_, _) { were_flawed_files_reported() }
 
-  for option in ["--roster", "--state", "--supervisor"] {
-    if is_repeated(option) { fail Refusal { message: "{option} can be given only once" } }
-  }
-
-  sender = smtp.Address.parse(options.sender)
-    else fail Refusal { message: "--from has to be an email address" }
-  supervisor = parse_supervisor(options.supervisor)
-  assignments = read_roster(options.roster)
-  now = options.now else Clock.now()
-  state = read_state(options.state, options.dry_run, now)
-  logs = read_logs(options.logs, now)
+  refuse_repeated_options()
+  inputs = read_inputs(options)
+  Inputs { sender, supervisor, assignments, now, state, logs } = take inputs
   stale = newest_if_stale(logs.events, state.remembered, now)
   gap = find_gap(logs.events, state.remembered)
   context = Context { sender, now, skipped_lines: logs.skipped_lines, newest_if_stale: stale }
@@ -375,19 +339,6 @@ fn run(options: Options) -> Outcome {
   prove if is_delivered and summary is not none { was_summary_delivered() }
   if not is_delivered { return :not_all_delivered }
   if warnings.is_empty() { :delivered } else { :delivered_with_warnings }
-}
-
-// `cli.read` keeps only the last. It can refuse every repeated option, but not just some, and
-// with a List the help would say that it can be repeated.
-fn is_repeated(option: Str) -> Bool {
-  arguments = Env.args()
-  options = arguments[..arguments.find_where(word => word == "--") else arguments.size]
-  options.count(word => word == option or word.starts_with("{option}=")) > 1
-}
-
-fn parse_supervisor(option: Text?) -> smtp.Address? {
-  text = try option
-  smtp.Address.parse(text) else fail Refusal { message: "--supervisor has to be an email address" }
 }
 
 const left_out_warning =

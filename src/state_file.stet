@@ -4,8 +4,8 @@ import file_changes { Snapshot }
 import file_details
 import io
 import ./modems { Modem, Modems, is_keyed_by_mac }
-import ./state_format { StateProblem, decode_state, encode_state }
 import ./outcome { Refusal }
+import ./state_format { StateProblem, decode_state, encode_state }
 
 pub data State {
   remembered: Modems,
