@@ -92,7 +92,7 @@ spec fn was_summary_delivered() -> Bool {
 }
 
 spec fn was_summary_left_out(options: Options) -> Bool {
-  was_warned(left_out_warning) and any read_roster returned rows {
+  was_warned(Warning.summary_left_out.message()) and any read_roster returned rows {
     options.supervisor is some(address) and is_address_rostered(address, rows)
   }
 }
@@ -202,7 +202,13 @@ spec fn were_missing_nodes_reported() -> Bool {
 }
 
 spec fn is_rostered_or_reported(node: Str, rows: [Assignment]) -> Bool {
-  is_node_rostered(node, rows) or was_warned("node {node} is in the logs but not in the roster")
+  is_node_rostered(node, rows) or was_node_reported(node)
+}
+
+// This and the next two terms give the warnings' words apart from `Warning.message`, so that a slip
+// there can't leave out a node's or a file's name.
+spec fn was_node_reported(node: Str) -> Bool {
+  was_warned("node {node} is in the logs but not in the roster")
 }
 
 spec fn were_flawed_files_reported() -> Bool {
@@ -220,10 +226,6 @@ spec fn is_whole_or_reported(file: LogFile) -> Bool {
   (not file.is_empty or was_warned("{file.name} is empty, or has only blank lines and comments"))
     and (not file.is_cut_off
       or was_warned("{file.name} may be cut off, since its last line doesn't end in LF"))
-}
-
-spec fn was_warned(warning: Str) -> Bool {
-  any warn(message) returned _ { message == warning }
 }
 
 // True if the roster has every node, no log was empty or cut off, no line was skipped, and the
@@ -254,7 +256,7 @@ spec fn were_logs_fresh() -> Bool {
 
 spec fn was_staleness_reported(context: Context) -> Bool {
   if context.newest_if_stale is some(newest) {
-    was_warned(stale_warning(newest)) and any read_logs returned logs {
+    was_warned(Warning.stale_logs(newest).message()) and any read_logs returned logs {
       any read_state returned state {
         is_newest_and_stale(newest, logs.events, state.remembered, context.now)
       }
@@ -274,7 +276,7 @@ spec fn was_gap_reported() -> Bool {
   any read_logs returned logs {
     any read_state returned state {
       any gap: Gap {
-        is_gap(gap, logs.events, state.remembered) and was_warned(gap_warning(gap))
+        is_gap(gap, logs.events, state.remembered) and was_warned(Warning.gap(gap).message())
       }
     }
   }

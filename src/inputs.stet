@@ -7,7 +7,7 @@ import system
 import ./command_line { Options }
 import ./events { Event, LineProblem, Node, is_credible, node_in_damaged, usable_event }
 import ./outcome { Refusal }
-import ./roster { Assignment, RosterError, parse_roster }
+import ./roster { Assignment, RosterError, is_technician, parse_roster }
 import ./state_file { State, read_state }
 
 pub data Inputs {
@@ -47,6 +47,11 @@ pub fn read_inputs(options: Options) -> Inputs {
   state = read_state(options.state, options.dry_run, now)
   logs = read_logs(options.logs, now)
   Inputs { sender, supervisor, assignments, now, state, logs }
+}
+
+// A technician may get only one mail, and only about their own nodes.
+pub fn Inputs.is_summary_left_out(self) -> Bool {
+  @supervisor is some(address) and is_technician(address, @assignments)
 }
 
 fn parse_supervisor(option: Text?) -> smtp.Address? {

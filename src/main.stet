@@ -6,7 +6,6 @@ import cli
 import file_changes { Snapshot }
 import io
 import smtp
-import system
 import server/mail
 import ./command_line { Options, refuse_repeated_options }
 import ./digests { Digest, has_distinct_recipients, plan_digests }
@@ -16,14 +15,13 @@ import ./mailbox { may_replace, save_mailbox }
 import ./modems { Modem, Modems, is_last_known }
 import ./nodes { NodeReport, Plant, nodes_with_reduced, report_events, report_on }
 import ./outcome { Outcome, Refusal }
-import ./recency {
-  Gap, find_gap, follows_on, has_fresh_event, is_gap, is_newest_and_stale, newest_if_stale,
-}
+import ./recency { Gap, follows_on, has_fresh_event, is_gap, is_newest_and_stale, newest_if_stale }
 import ./relay { deliver, did_the_relay_fail_everyone, open_relay }
-import ./roster { Assignment, identity, is_technician, unrostered_nodes }
+import ./roster { Assignment, identity, unrostered_nodes }
 import ./state_file { read_state, save_state }
 import ./summary { Summary, plan_summary }
-import ./wording { Context, carries, format_time, shows, summary_mail, to_mail }
+import ./warnings { Warning, input_warnings, node_warnings, warn, warn_of, was_warned }
+import ./wording { Context, carries, shows, summary_mail, to_mail }
 
 // Each mail that's sent or written is a digest or a summary of the roster, the logs and the state
 // file that the command names.
@@ -226,9 +224,10 @@ fn run(options: Options) -> Outcome {
 
   refuse_repeated_options()
   inputs = read_inputs(options)
+  stale = newest_if_stale(inputs.logs.events, inputs.state.remembered, inputs.now)
+  others = input_warnings(inputs, stale)
+  is_summary_left_out = inputs.is_summary_left_out()
   Inputs { sender, supervisor, assignments, now, state, logs } = take inputs
-  stale = newest_if_stale(logs.events, state.remembered, now)
-  gap = find_gap(logs.events, state.remembered)
   context = Context { sender, now, skipped_lines: logs.skipped_lines, newest_if_stale: stale }
 
   spec events = logs.events
@@ -251,22 +250,11 @@ fn run(options: Options) -> Outcome {
 
   prove every node in skipped_nodes { is_node_rostered(node, assignments) or unrostered.has(node) }
 
-  // A technician may get only one mail, and only about their own nodes.
-  is_summary_left_out = supervisor is some(address) and is_technician(address, assignments)
-  warnings = warnings_about(
-    unrostered, logs.files, logs.skipped_lines, state.missing_file, is_summary_left_out, stale, gap,
-  )
-  for index, warning in warnings {
-    invariant every done in 0..index { was_warned(warnings[done]) }
-
-    warn(warning)
-  }
+  warnings = node_warnings(unrostered) + others
+  warn_of(warnings)
 
   // These steps take each source of nodes by itself. Without them the search gives up.
-  prove every node in unrostered {
-    was_warned("node {node} is in the logs but not in the roster")
-  }
-
+  prove every node in unrostered { was_node_reported(node) }
   prove every event in events { is_rostered_or_reported(event.node, assignments) }
   prove every node in skipped_nodes { is_rostered_or_reported(node, assignments) }
   prove every event: Event {
@@ -339,73 +327,6 @@ fn run(options: Options) -> Outcome {
   prove if is_delivered and summary is not none { was_summary_delivered() }
   if not is_delivered { return :not_all_delivered }
   if warnings.is_empty() { :delivered } else { :delivered_with_warnings }
-}
-
-const left_out_warning =
-  "the summary is left out, since --supervisor names a technician, who may get only their digest"
-
-fn stale_warning(newest: Moment) -> Text {
-  "the logs are stale, since the newest event is from {format_time(newest)}"
-}
-
-fn gap_warning(gap: Gap) -> Text {
-  "there's a gap from {format_time(gap.from)}, the newest remembered event, "
-    + "to {format_time(gap.to)}, the next one in the logs"
-}
-
-fn warnings_about(
-  unrostered: Set<Node>,
-  files: [LogFile],
-  skipped_lines: Size,
-  missing_state: Text?,
-  is_summary_left_out: Bool,
-  stale: Moment?,
-  gap: Gap?,
-) -> List<Text> {
-  claim every node in unrostered {
-    result.has("node {node} is in the logs but not in the roster")
-  }
-
-  claim every file in files {
-    if file.is_empty {
-      result.has("{file.name} is empty, or has only blank lines and comments")
-    }
-  }
-
-  claim every file in files {
-    if file.is_cut_off {
-      result.has("{file.name} may be cut off, since its last line doesn't end in LF")
-    }
-  }
-
-  claim if skipped_lines > 0 { not result.is_empty() }
-  claim if is_summary_left_out { result.has(left_out_warning) }
-  claim if stale is some(newest) { result.has(stale_warning(newest)) }
-  claim if gap is some(found) { result.has(gap_warning(found)) }
-  claim if missing_state is some(name) {
-    result.has("the state file {name} doesn't exist, so this run is starting afresh")
-  }
-
-  var warnings =
-    unrostered.keys().sorted().map(node => "node {node} is in the logs but not in the roster")
-  warnings += files
-    .filter(file => file.is_empty)
-    .map(file => "{file.name} is empty, or has only blank lines and comments")
-  warnings += files
-    .filter(file => file.is_cut_off)
-    .map(file => "{file.name} may be cut off, since its last line doesn't end in LF")
-  if skipped_lines > 0 {
-    warnings.push("skipped {skipped_lines.with_noun("damaged line", "damaged lines")}")
-  }
-
-  if missing_state is some(name) {
-    warnings.push("the state file {name} doesn't exist, so this run is starting afresh")
-  }
-
-  if is_summary_left_out { warnings.push(left_out_warning) }
-  if stale is some(newest) { warnings.push(stale_warning(newest)) }
-  if gap is some(found) { warnings.push(gap_warning(found)) }
-  warnings
 }
 
 // Returns the mails in the order that they're delivered, which has any summary last.
@@ -559,9 +480,3 @@ fn send_all(relay: mail.Relay, mails: [smtp.Mail], digest_count: Size) -> Bool {
 }
 
 fn recipient(message: smtp.Mail) -> Str { message.to[0].address.as_str() }
-
-fn warn(message: Str) {
-  claim any Log.line(line) returned _ { line == "partial-digest: {system.unquoted_line(message)}" }
-
-  Log.line("partial-digest: {system.unquoted_line(message)}")
-}
