@@ -3,7 +3,7 @@ part of main
 
 spec fn was_made(message: smtp.Mail) -> Bool {
   any make_mails returned mails {
-    any made in mails { identical(made, message) }
+    any made in mails { identical(made.message, message) }
   }
 }
 
@@ -47,14 +47,6 @@ spec fn is_from_what_was_read(plant: Plant, now: Moment) -> Bool {
   }
 }
 
-spec fn is_one_for_each_address(mails: [smtp.Mail]) -> Bool {
-  every i in 0..mails.size {
-    mails[i].to.size == 1 and every j in 0..i {
-      mails[j].to.size == 1 and identity(mails[j].to[0].address) != identity(mails[i].to[0].address)
-    }
-  }
-}
-
 spec fn did_saving_fail() -> Bool { save_state failed _ or save_state returned :unknown(_) }
 
 spec fn did_the_logs_have_events() -> Bool {
@@ -75,7 +67,7 @@ spec fn was_everyone_served() -> Bool {
 spec fn was_served(row: Assignment, events: [Event], remembered: Modems) -> Bool {
   (any mail.send(_, message, _) returned :accepted(_) { serves(message, row, events, remembered) })
     or any save_mailbox(_, mails, _) returned _ {
-      any message in mails { serves(message, row, events, remembered) }
+      any saved in mails { serves(saved.message, row, events, remembered) }
     }
 }
 
@@ -86,7 +78,7 @@ spec fn was_accepted(message: smtp.Mail) -> Bool {
 spec fn was_summary_delivered() -> Bool {
   any summary_mail returned message {
     was_accepted(message) or any save_mailbox(_, mails, _) returned _ {
-      any saved in mails { identical(saved, message) }
+      any saved in mails { identical(saved.message, message) }
     }
   }
 }

@@ -3,19 +3,22 @@ import io
 import smtp
 import uuid
 import extra/mbox
+import ./mails { Outgoing }
 
 // This is the sender on each separator line, which is how a later run knows the file.
 const dry_run_sender = "dry-run"
 const separator_start: Text = "From {dry_run_sender} "
 
 // Replaces the file, all or nothing. Check `may_replace` first.
-pub fn save_mailbox(path: Path, mails: [smtp.Mail], now: Moment) {
+pub fn save_mailbox(path: Path, mails: [Outgoing], now: Moment) {
   claim never uses files except [io.save_with]
   claim before io.save_with(saved, _, _) { identical(saved, path) }
   claim if succeeds { io.save_with returned _ }
 
   io.save_with(path, add => {
-    for mail in mails { add(entry_for(mail, now, "{uuid.v4(Random.bytes(16))}")) }
+    for mail in mails {
+      add(entry_for(mail.message, now, "{uuid.v4(Random.bytes(16))}"))
+    }
   })
 }
 

@@ -8,10 +8,11 @@ import io
 import smtp
 import server/mail
 import ./command_line { Options, refuse_repeated_options }
-import ./digests { Digest, has_distinct_recipients, plan_digests }
+import ./digests { Digest, plan_digests }
 import ./events { Event, Node, is_credible }
 import ./inputs { Inputs, LogFile, read_inputs, read_logs, read_roster }
 import ./mailbox { may_replace, save_mailbox }
+import ./mails { Outgoing, is_one_for_each_address, make_mails }
 import ./modems { Modem, Modems, is_last_known }
 import ./nodes { NodeReport, Plant, nodes_with_reduced, report_events, report_on }
 import ./outcome { Outcome, Refusal }
@@ -28,7 +29,7 @@ import ./wording { Context, carries, shows, summary_mail, to_mail }
 claim before mail.send(_, message, _) { was_made(message) }
 
 claim before save_mailbox(_, mails, _) {
-  every message in mails { was_made(message) }
+  every outgoing in mails { was_made(outgoing.message) }
 }
 
 claim before make_mails(digests, summary, context) {
@@ -291,12 +292,13 @@ fn run(options: Options) -> Outcome {
   prove are_made_for(options, digests, summary, context)
   mails = make_mails(digests, summary, context)
   prove every row in assignments {
-    any message in mails { serves(message, row, events, remembered) }
+    any outgoing in mails { serves(outgoing.message, row, events, remembered) }
   }
 
   prove every row in assignments {
-    any message in mails {
-      message.to.size == 1 and identity(message.to[0].address) == identity(row.address)
+    any outgoing in mails {
+      outgoing.message.to.size == 1
+        and identity(outgoing.message.to[0].address) == identity(row.address)
     }
   }
 
@@ -306,11 +308,11 @@ fn run(options: Options) -> Outcome {
       return :not_all_delivered
     }
 
-    write_dry_run(file, mails, digests.size)
+    write_dry_run(file, mails)
   } else {
     relay = open_relay(options.no_tls)
     if not remember(options.state, state.snapshot, plant) { return :not_all_delivered }
-    send_all(relay, mails, digests.size)
+    send_all(relay, mails)
   }
 
   // These steps go from the mails that were tried or delivered back to the people they're for.
@@ -327,50 +329,6 @@ fn run(options: Options) -> Outcome {
   prove if is_delivered and summary is not none { was_summary_delivered() }
   if not is_delivered { return :not_all_delivered }
   if warnings.is_empty() { :delivered } else { :delivered_with_warnings }
-}
-
-// Returns the mails in the order that they're delivered, which has any summary last.
-fn make_mails(digests: [Digest], summary: Summary?, context: Context) -> List<smtp.Mail> {
-  proved require has_distinct_recipients(digests)
-  proved require if summary is some(planned) {
-    every digest in digests { identity(digest.to) != identity(planned.to) }
-  }
-
-  claim is_one_for_each_address(result)
-
-  // Nothing that's given is left out, and nothing else is added.
-  claim every digest in digests {
-    any message in result { carries(message, digest) }
-  }
-
-  claim every message in result {
-    (any to_mail(digest, used) returned made {
-      identical(message, made)
-        and identical(used, context)
-        and any given in digests { identical(given, digest) }
-    })
-      or any summary_mail(planned, used) returned made {
-        identical(message, made)
-          and identical(used, context)
-          and summary is some(given)
-          and identical(given, planned)
-      }
-  }
-
-  claim (summary is not none) == summary_mail returned _
-  claim if summary is some(planned) {
-    any summary_mail(given, _) returned made {
-      identical(given, planned)
-        and made.to.size == 1
-        and made.to[0].address == planned.to
-        and result.size > 0
-        and identical(result[result.size - 1], made)
-    }
-  }
-
-  var mails = digests.map(digest => to_mail(digest, context))
-  if summary is some(planned) { mails.push(summary_mail(planned, context)) }
-  mails
 }
 
 // Saves the state, if there's a file for it. Returns whether the mails may be delivered.
@@ -407,8 +365,8 @@ fn check_mailbox(file: cli.File) {
   }
 }
 
-// Returns whether the mailbox was written. A mail that follows the digests is the summary.
-fn write_dry_run(file: cli.File, mails: [smtp.Mail], digest_count: Size) -> Bool {
+// Returns whether the mailbox was written.
+fn write_dry_run(file: cli.File, mails: [Outgoing]) -> Bool {
   claim if result {
     any save_mailbox(_, saved, _) returned _ { identical(saved, mails) }
   }
@@ -427,50 +385,55 @@ fn write_dry_run(file: cli.File, mails: [smtp.Mail], digest_count: Size) -> Bool
     return false
   }
 
-  and_summary = if mails.size > digest_count { " and 1 summary" } else { "" }
-  Console.print("wrote {digest_count.with_noun("digest", "digests")}{and_summary} to {file.text()}")
+  digests = mails.count(outgoing => outgoing.kind is :digest).with_noun("digest", "digests")
+  and_summary = if mails.any(outgoing => outgoing.kind is :summary) { " and 1 summary" } else { "" }
+  Console.print("wrote {digests}{and_summary} to {file.text()}")
   true
 }
 
 // Returns whether the relay accepted every mail. Each result is printed as it comes, so that the
-// engineer knows who has been mailed even if the run is interrupted. A mail that follows the
-// digests is the summary.
-fn send_all(relay: mail.Relay, mails: [smtp.Mail], digest_count: Size) -> Bool {
+// engineer knows who has been mailed even if the run is interrupted.
+fn send_all(relay: mail.Relay, mails: [Outgoing]) -> Bool {
   proved require is_one_for_each_address(mails)
   claim if result {
-    every message in mails { was_accepted(message) }
+    every outgoing in mails { was_accepted(outgoing.message) }
   }
 
   claim if not result {
     any deliver returned delivery { delivery is not :sent }
   }
 
-  claim did_the_relay_fail_everyone() or every message in mails { was_tried(message.to[0].address) }
+  claim did_the_relay_fail_everyone()
+    or every outgoing in mails { was_tried(outgoing.message.to[0].address) }
 
   var sent = 0
-  for index, message in mails {
+  for index, outgoing in mails {
     invariant every deliver(_, earlier) returned _ {
-      any done in 0..index { identical(earlier, mails[done]) }
+      any done in 0..index { identical(earlier, mails[done].message) }
     }
 
-    invariant every done in 0..index { was_tried(mails[done].to[0].address) }
+    invariant every done in 0..index { was_tried(mails[done].message.to[0].address) }
     invariant sent == index or any deliver returned delivery { delivery is not :sent }
     invariant if sent == index {
-      every done in 0..index { was_accepted(mails[done]) }
+      every done in 0..index { was_accepted(mails[done].message) }
     }
 
-    to = recipient(message)
-    match deliver(relay, message) {
+    to = outgoing.recipient()
+    match deliver(relay, outgoing.message) {
       :sent => {
-        prove was_accepted(message)  // This makes the proof much quicker.
-        Console.print(if index < digest_count { "sent to {to}" } else { "sent summary to {to}" })
+        prove was_accepted(outgoing.message)  // This makes the proof much quicker.
+        match outgoing.kind {
+          :digest => Console.print("sent to {to}")
+          :summary => Console.print("sent summary to {to}")
+        }
+
         sent += 1
       }
       :not_sent(reason) => warn("not sent to {to}: {reason}")
       :unknown(reason) => warn("may or may not have been sent to {to}: {reason}")
       :relay_failed(reason) => {
         // Trying the rest could take hours, and a wrong password could lock the account.
-        for unsent in mails[index..] { warn("not sent to {recipient(unsent)}: {reason}") }
+        for unsent in mails[index..] { warn("not sent to {unsent.recipient()}: {reason}") }
         break
       }
     }
@@ -478,5 +441,3 @@ fn send_all(relay: mail.Relay, mails: [smtp.Mail], digest_count: Size) -> Bool {
 
   sent == mails.size
 }
-
-fn recipient(message: smtp.Mail) -> Str { message.to[0].address.as_str() }
