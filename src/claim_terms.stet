@@ -71,10 +71,6 @@ spec fn was_served(row: Assignment, events: [Event], remembered: Modems) -> Bool
     }
 }
 
-spec fn was_accepted(message: smtp.Mail) -> Bool {
-  any mail.send(_, sent, _) returned :accepted(_) { identical(sent, message) }
-}
-
 spec fn was_summary_delivered() -> Bool {
   any summary_mail returned message {
     was_accepted(message) or any save_mailbox(_, mails, _) returned _ {
@@ -101,12 +97,6 @@ spec fn was_everyone_tried() -> Bool {
   })
     and (not summary_mail returned _
       or any summary_mail(summary, _) returned _ { was_tried(summary.to) })
-}
-
-spec fn was_tried(address: smtp.Address) -> Bool {
-  any mail.send(_, message, _) returned _ {
-    message.to.size == 1 and identity(message.to[0].address) == identity(address)
-  }
 }
 
 // True if the mail goes to the row's technician, and shows each reduced modem on the row's node.

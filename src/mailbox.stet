@@ -1,13 +1,54 @@
 // Writes a dry run's mails to an mbox file.
+import cli
 import io
 import smtp
 import uuid
 import extra/mbox
 import ./mails { Outgoing }
+import ./outcome { Refusal }
+import ./warnings { warn }
 
 // This is the sender on each separator line, which is how a later run knows the file.
 const dry_run_sender = "dry-run"
 const separator_start: Text = "From {dry_run_sender} "
+
+// This comes before the state is saved, since a refusal has to leave that untouched.
+pub fn check_mailbox(file: cli.File) {
+  claim fails == may_replace returned false
+
+  // A mailbox that can't be looked at is a failed delivery, which `write_dry_run` reports.
+  is_replaceable = may_replace(file.path()) catch io.Error(_) { return }
+  if not is_replaceable {
+    reason = "isn't an earlier dry run's mailbox, or has other mail too"
+    fail Refusal { message: "{file.text()} exists, and {reason}" }
+  }
+}
+
+// Returns whether the mailbox was written.
+pub fn write_dry_run(file: cli.File, mails: [Outgoing]) -> Bool {
+  claim if result {
+    any save_mailbox(_, saved, _) returned _ { identical(saved, mails) }
+  }
+
+  claim if not result {
+    may_replace failed _ or may_replace returned false or save_mailbox failed _
+  }
+
+  {
+    // Something may have been put there since `check_mailbox`, even the state under another name.
+    if not may_replace(file.path()) { fail io.error(file.path(), :exists) }
+
+    save_mailbox(file.path(), mails, Clock.now())
+  } catch io.Error(e) {
+    warn("the mailbox wasn't written: {e.unquoted()}")
+    return false
+  }
+
+  digests = mails.count(outgoing => outgoing.kind is :digest).with_noun("digest", "digests")
+  and_summary = if mails.any(outgoing => outgoing.kind is :summary) { " and 1 summary" } else { "" }
+  Console.print("wrote {digests}{and_summary} to {file.text()}")
+  true
+}
 
 // Replaces the file, all or nothing. Check `may_replace` first.
 pub fn save_mailbox(path: Path, mails: [Outgoing], now: Moment) {

@@ -3,23 +3,23 @@
 part claim_terms
 
 import cli
-import file_changes { Snapshot }
-import io
 import smtp
 import server/mail
 import ./command_line { Options, refuse_repeated_options }
 import ./digests { Digest, plan_digests }
 import ./events { Event, Node, is_credible }
 import ./inputs { Inputs, LogFile, read_inputs, read_logs, read_roster }
-import ./mailbox { may_replace, save_mailbox }
+import ./mailbox { check_mailbox, may_replace, save_mailbox, write_dry_run }
 import ./mails { Outgoing, is_one_for_each_address, make_mails }
 import ./modems { Modem, Modems, is_last_known }
 import ./nodes { NodeReport, Plant, nodes_with_reduced, report_events, report_on }
 import ./outcome { Outcome, Refusal }
 import ./recency { Gap, follows_on, has_fresh_event, is_gap, is_newest_and_stale, newest_if_stale }
-import ./relay { deliver, did_the_relay_fail_everyone, open_relay }
+import ./relay {
+  deliver, did_the_relay_fail_everyone, open_relay, send_all, was_accepted, was_tried,
+}
 import ./roster { Assignment, identity, unrostered_nodes }
-import ./state_file { read_state, save_state }
+import ./state_file { read_state, remember, save_state }
 import ./summary { Summary, plan_summary }
 import ./warnings { Warning, input_warnings, node_warnings, warn, warn_of, was_warned }
 import ./wording { Context, carries, shows, summary_mail, to_mail }
@@ -329,115 +329,4 @@ fn run(options: Options) -> Outcome {
   prove if is_delivered and summary is not none { was_summary_delivered() }
   if not is_delivered { return :not_all_delivered }
   if warnings.is_empty() { :delivered } else { :delivered_with_warnings }
-}
-
-// Saves the state, if there's a file for it. Returns whether the mails may be delivered.
-fn remember(state_file: cli.File?, snapshot: Snapshot, take plant: Plant) -> Bool {
-  claim if fails { save_state failed _ and save_state never returned _ }
-  claim if succeeds and result { state_file is none or save_state returned :saved }
-  claim if succeeds and not result { save_state returned :unknown(_) }
-
-  file = state_file else return true
-  reports = plant.reports.values()
-  reduced = reports.sum(report => report.reduced.size)
-  offline = reports.sum(report => report.offline_count)
-  modems = plant.modems.size.with_noun("modem", "modems")
-
-  // Exit code 2 promises that the file is untouched, so this can't be a refusal.
-  if save_state(file, snapshot, take plant.modems) is :unknown(reason) {
-    warn("nothing was delivered, since {file.text()} may or may not have been saved: {reason}")
-    return false
-  }
-
-  Console.print("saved {modems} ({reduced} reduced, {offline} offline) to {file.text()}")
-  true
-}
-
-// This comes before the state is saved, since a refusal has to leave that untouched.
-fn check_mailbox(file: cli.File) {
-  claim fails == may_replace returned false
-
-  // A mailbox that can't be looked at is a failed delivery, which `write_dry_run` reports.
-  is_replaceable = may_replace(file.path()) catch io.Error(_) { return }
-  if not is_replaceable {
-    reason = "isn't an earlier dry run's mailbox, or has other mail too"
-    fail Refusal { message: "{file.text()} exists, and {reason}" }
-  }
-}
-
-// Returns whether the mailbox was written.
-fn write_dry_run(file: cli.File, mails: [Outgoing]) -> Bool {
-  claim if result {
-    any save_mailbox(_, saved, _) returned _ { identical(saved, mails) }
-  }
-
-  claim if not result {
-    may_replace failed _ or may_replace returned false or save_mailbox failed _
-  }
-
-  {
-    // Something may have been put there since `check_mailbox`, even the state under another name.
-    if not may_replace(file.path()) { fail io.error(file.path(), :exists) }
-
-    save_mailbox(file.path(), mails, Clock.now())
-  } catch io.Error(e) {
-    warn("the mailbox wasn't written: {e.unquoted()}")
-    return false
-  }
-
-  digests = mails.count(outgoing => outgoing.kind is :digest).with_noun("digest", "digests")
-  and_summary = if mails.any(outgoing => outgoing.kind is :summary) { " and 1 summary" } else { "" }
-  Console.print("wrote {digests}{and_summary} to {file.text()}")
-  true
-}
-
-// Returns whether the relay accepted every mail. Each result is printed as it comes, so that the
-// engineer knows who has been mailed even if the run is interrupted.
-fn send_all(relay: mail.Relay, mails: [Outgoing]) -> Bool {
-  proved require is_one_for_each_address(mails)
-  claim if result {
-    every outgoing in mails { was_accepted(outgoing.message) }
-  }
-
-  claim if not result {
-    any deliver returned delivery { delivery is not :sent }
-  }
-
-  claim did_the_relay_fail_everyone()
-    or every outgoing in mails { was_tried(outgoing.message.to[0].address) }
-
-  var sent = 0
-  for index, outgoing in mails {
-    invariant every deliver(_, earlier) returned _ {
-      any done in 0..index { identical(earlier, mails[done].message) }
-    }
-
-    invariant every done in 0..index { was_tried(mails[done].message.to[0].address) }
-    invariant sent == index or any deliver returned delivery { delivery is not :sent }
-    invariant if sent == index {
-      every done in 0..index { was_accepted(mails[done].message) }
-    }
-
-    to = outgoing.recipient()
-    match deliver(relay, outgoing.message) {
-      :sent => {
-        prove was_accepted(outgoing.message)  // This makes the proof much quicker.
-        match outgoing.kind {
-          :digest => Console.print("sent to {to}")
-          :summary => Console.print("sent summary to {to}")
-        }
-
-        sent += 1
-      }
-      :not_sent(reason) => warn("not sent to {to}: {reason}")
-      :unknown(reason) => warn("may or may not have been sent to {to}: {reason}")
-      :relay_failed(reason) => {
-        // Trying the rest could take hours, and a wrong password could lock the account.
-        for unsent in mails[index..] { warn("not sent to {unsent.recipient()}: {reason}") }
-        break
-      }
-    }
-  }
-
-  sent == mails.size
 }

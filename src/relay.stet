@@ -3,7 +3,10 @@ import backoff
 import settings
 import smtp
 import server/mail
+import ./mails { Outgoing, is_one_for_each_address }
 import ./outcome { Refusal }
+import ./roster { identity }
+import ./warnings { warn }
 
 // `unknown` means that the relay had the whole mail and didn't confirm it, so it may arrive.
 // `relay_failed` means that it wasn't sent, and that no other mail would fare any better.
@@ -31,6 +34,57 @@ pub fn open_relay(no_tls: Bool) -> mail.Relay {
   } catch e {
     fail Refusal { message: "{e}" }
   }
+}
+
+// Returns whether the relay accepted every mail. Each result is printed as it comes, so that the
+// engineer knows who has been mailed even if the run is interrupted.
+pub fn send_all(relay: mail.Relay, mails: [Outgoing]) -> Bool {
+  proved require is_one_for_each_address(mails)
+  claim if result {
+    every outgoing in mails { was_accepted(outgoing.message) }
+  }
+
+  claim if not result {
+    any deliver returned delivery { delivery is not :sent }
+  }
+
+  claim did_the_relay_fail_everyone()
+    or every outgoing in mails { was_tried(outgoing.message.to[0].address) }
+
+  var sent = 0
+  for index, outgoing in mails {
+    invariant every deliver(_, earlier) returned _ {
+      any done in 0..index { identical(earlier, mails[done].message) }
+    }
+
+    invariant every done in 0..index { was_tried(mails[done].message.to[0].address) }
+    invariant sent == index or any deliver returned delivery { delivery is not :sent }
+    invariant if sent == index {
+      every done in 0..index { was_accepted(mails[done].message) }
+    }
+
+    to = outgoing.recipient()
+    match deliver(relay, outgoing.message) {
+      :sent => {
+        prove was_accepted(outgoing.message)  // This makes the proof much quicker.
+        match outgoing.kind {
+          :digest => Console.print("sent to {to}")
+          :summary => Console.print("sent summary to {to}")
+        }
+
+        sent += 1
+      }
+      :not_sent(reason) => warn("not sent to {to}: {reason}")
+      :unknown(reason) => warn("may or may not have been sent to {to}: {reason}")
+      :relay_failed(reason) => {
+        // Trying the rest could take hours, and a wrong password could lock the account.
+        for unsent in mails[index..] { warn("not sent to {unsent.recipient()}: {reason}") }
+        break
+      }
+    }
+  }
+
+  sent == mails.size
 }
 
 pub fn deliver(relay: mail.Relay, message: smtp.Mail) -> Delivery {
@@ -68,6 +122,16 @@ pub fn deliver(relay: mail.Relay, message: smtp.Mail) -> Delivery {
       :retry(receipt) if receipt.code >= 500 => return given_up(receipt)
       :retry(receipt) => if not retries.wait() { return given_up(receipt) }
     }
+  }
+}
+
+pub spec fn was_accepted(message: smtp.Mail) -> Bool {
+  any mail.send(_, sent, _) returned :accepted(_) { identical(sent, message) }
+}
+
+pub spec fn was_tried(address: smtp.Address) -> Bool {
+  any mail.send(_, message, _) returned _ {
+    message.to.size == 1 and identity(message.to[0].address) == identity(address)
   }
 }
 

@@ -4,8 +4,10 @@ import file_changes { Snapshot }
 import file_details
 import io
 import ./modems { Modem, Modems, is_keyed_by_mac }
+import ./nodes { Plant }
 import ./outcome { Refusal }
 import ./state_format { StateProblem, decode_state, encode_state }
+import ./warnings { warn }
 
 pub data State {
   remembered: Modems,
@@ -66,6 +68,28 @@ pub fn read_state(state_file: cli.File?, mailbox: cli.File?, now: Moment) -> Sta
   } catch io.Error(e) {
     fail refusal(file, "can't be used: {e.unquoted()}")
   }
+}
+
+// Saves the state, if there's a file for it. Returns whether the mails may be delivered.
+pub fn remember(state_file: cli.File?, snapshot: Snapshot, take plant: Plant) -> Bool {
+  claim if fails { save_state failed _ and save_state never returned _ }
+  claim if succeeds and result { state_file is none or save_state returned :saved }
+  claim if succeeds and not result { save_state returned :unknown(_) }
+
+  file = state_file else return true
+  reports = plant.reports.values()
+  reduced = reports.sum(report => report.reduced.size)
+  offline = reports.sum(report => report.offline_count)
+  modems = plant.modems.size.with_noun("modem", "modems")
+
+  // Exit code 2 promises that the file is untouched, so this can't be a refusal.
+  if save_state(file, snapshot, take plant.modems) is :unknown(reason) {
+    warn("nothing was delivered, since {file.text()} may or may not have been saved: {reason}")
+    return false
+  }
+
+  Console.print("saved {modems} ({reduced} reduced, {offline} offline) to {file.text()}")
+  true
 }
 
 // Replaces the file, all or nothing, unless another run has saved it since the snapshot. Fails only
