@@ -55,12 +55,8 @@ spec fn did_the_logs_have_events() -> Bool {
 
 // True if the relay accepted a mail that serves each row of the roster, or the mailbox has one.
 spec fn was_everyone_served() -> Bool {
-  any read_roster returned rows {
-    any read_logs returned logs {
-      any read_state returned state {
-        every row in rows { was_served(row, logs.events, state.remembered) }
-      }
-    }
+  any read_inputs returned inputs {
+    every row in inputs.assignments { was_served(row, inputs.logs.events, inputs.state.remembered) }
   }
 }
 
@@ -72,21 +68,19 @@ spec fn was_served(row: Assignment, events: [Event], remembered: Modems) -> Bool
 }
 
 spec fn was_summary_delivered() -> Bool {
-  any summary_mail returned message {
-    was_accepted(message) or any save_mailbox(_, mails, _) returned _ {
-      any saved in mails { identical(saved.message, message) }
-    }
+  any summary_mail returned message { was_delivered(message) }
+}
+
+spec fn was_delivered(message: smtp.Mail) -> Bool {
+  was_accepted(message) or any save_mailbox(_, mails, _) returned _ {
+    any saved in mails { identical(saved.message, message) }
   }
 }
 
 spec fn was_summary_left_out(options: Options) -> Bool {
-  was_warned(Warning.summary_left_out.message()) and any read_roster returned rows {
+  was_reported(:summary_left_out) and any read_roster returned rows {
     options.supervisor is some(address) and is_address_rostered(address, rows)
   }
-}
-
-spec fn is_address_rostered(address: Str, rows: [Assignment]) -> Bool {
-  any row in rows { identity(row.address) == address.lower_ascii() }
 }
 
 // True if the mail library was given a mail for each row's technician, and any summary, whatever
@@ -99,133 +93,49 @@ spec fn was_everyone_tried() -> Bool {
       or any summary_mail(summary, _) returned _ { was_tried(summary.to) })
 }
 
-// True if the mail goes to the row's technician, and shows each reduced modem on the row's node.
-spec fn serves(message: smtp.Mail, row: Assignment, events: [Event], remembered: Modems) -> Bool {
-  opaque
-  message.to.size == 1
-    and identity(message.to[0].address) == identity(row.address)
-    and every event: Event {
-      if event.node == row.node and is_still_reduced(event, events, remembered) {
-        shows(message.text, event)
-      }
-    }
-}
-
-// The same, of a digest that hasn't been put into words yet.
-spec fn covers(digest: Digest, row: Assignment, events: [Event], remembered: Modems) -> Bool {
-  opaque
-  identity(digest.to) == identity(row.address) and any section in digest.sections {
-    every event: Event {
-      if event.node == row.node and is_still_reduced(event, events, remembered) {
-        any modem in section.report.reduced { modem.last == event }
-      }
-    }
-  }
-}
-
-// True if this event leaves its modem with reduced bonding.
-spec fn is_still_reduced(event: Event, events: [Event], remembered: Modems) -> Bool {
-  opaque
-  is_last_known(event, events, remembered) and 0 < event.bonded < event.provisioned
-}
-
-spec fn lists_all_reduced(
-  reports: Map<Node, NodeReport>,
-  events: [Event],
-  remembered: Modems,
-) -> Bool {
-  opaque
-  every event: Event {
-    if is_still_reduced(event, events, remembered) {
-      any modem in report_on(reports, event.node).reduced { modem.last == event }
-    }
-  }
-}
-
-proof fn planned_digests_cover(
-  rows: [Assignment],
-  reports: Map<Node, NodeReport>,
-  events: [Event],
-  remembered: Modems,
-) {
-  require lists_all_reduced(reports, events, remembered)
-  claim every row in rows {
-    any digest in plan_digests(rows, reports) { covers(digest, row, events, remembered) }
-  }
-}
-
-proof fn carried_digest_serves(
-  message: smtp.Mail,
-  digest: Digest,
-  row: Assignment,
-  events: [Event],
-  remembered: Modems,
-) {
-  about carries(message, digest), covers(digest, row, events, remembered)
-  claim if carries(message, digest) and covers(digest, row, events, remembered) {
-    serves(message, row, events, remembered)
-  }
-}
-
 spec fn were_missing_nodes_reported() -> Bool {
-  any read_roster returned rows {
-    any read_logs returned logs {
-      (every event in logs.events { is_rostered_or_reported(event.node, rows) })
-        and (every node in logs.skipped_nodes { is_rostered_or_reported(node, rows) })
-        and any read_state returned state {
-          every event: Event {
-            if is_still_reduced(event, logs.events, state.remembered) {
-              is_rostered_or_reported(event.node, rows)
-            }
-          }
+  any read_inputs returned inputs {
+    (every event in inputs.logs.events { is_rostered_or_reported(event.node, inputs.assignments) })
+      and (every node in inputs.logs.skipped_nodes {
+        is_rostered_or_reported(node, inputs.assignments)
+      })
+      and every event: Event {
+        if is_still_reduced(event, inputs.logs.events, inputs.state.remembered) {
+          is_rostered_or_reported(event.node, inputs.assignments)
         }
-    }
+      }
   }
 }
 
-spec fn is_rostered_or_reported(node: Str, rows: [Assignment]) -> Bool {
-  is_node_rostered(node, rows) or was_node_reported(node)
-}
-
-// This and the next two terms give the warnings' words apart from `Warning.message`, so that a slip
-// there can't leave out a node's or a file's name.
-spec fn was_node_reported(node: Str) -> Bool {
-  was_warned("node {node} is in the logs but not in the roster")
+spec fn is_rostered_or_reported(node: Node, rows: [Assignment]) -> Bool {
+  is_node_rostered(node, rows) or was_reported(:unrostered_node(node))
 }
 
 spec fn were_flawed_files_reported() -> Bool {
-  (any read_logs returned logs {
-    every file in logs.files { is_whole_or_reported(file) }
-  })
-    and any read_state returned state {
-      if state.missing_file is some(name) {
-        was_warned("the state file {name} doesn't exist, so this run is starting afresh")
-      }
-    }
+  any read_inputs returned inputs {
+    (every file in inputs.logs.files { is_whole_or_reported(file) })
+      and if inputs.state.missing_file is some(name) { was_reported(:missing_state(name)) }
+  }
 }
 
 spec fn is_whole_or_reported(file: LogFile) -> Bool {
-  (not file.is_empty or was_warned("{file.name} is empty, or has only blank lines and comments"))
-    and (not file.is_cut_off
-      or was_warned("{file.name} may be cut off, since its last line doesn't end in LF"))
+  (not file.is_empty or was_reported(:empty_log(file.name)))
+    and (not file.is_cut_off or was_reported(:cut_off_log(file.name)))
 }
 
 // True if the roster has every node, no log was empty or cut off, no line was skipped, and the
 // state file wasn't missing.
 spec fn were_inputs_sound() -> Bool {
-  any read_roster returned rows {
-    any read_logs returned logs {
-      logs.skipped_lines == 0
-        and (every file in logs.files { not file.is_empty and not file.is_cut_off })
-        and (every event in logs.events { is_node_rostered(event.node, rows) })
-        and any read_state returned state {
-          state.missing_file is none and every event: Event {
-            if is_still_reduced(event, logs.events, state.remembered) {
-              is_node_rostered(event.node, rows)
-            }
-          }
+  any read_inputs returned inputs {
+    inputs.logs.skipped_lines == 0
+      and (every file in inputs.logs.files { not file.is_empty and not file.is_cut_off })
+      and (every event in inputs.logs.events { is_node_rostered(event.node, inputs.assignments) })
+      and inputs.state.missing_file is none
+      and every event: Event {
+        if is_still_reduced(event, inputs.logs.events, inputs.state.remembered) {
+          is_node_rostered(event.node, inputs.assignments)
         }
-    }
+      }
   }
 }
 
@@ -238,7 +148,7 @@ spec fn were_logs_fresh() -> Bool {
 
 spec fn was_staleness_reported(context: Context) -> Bool {
   if context.newest_if_stale is some(newest) {
-    was_warned(Warning.stale_logs(newest).message()) and any read_logs returned logs {
+    was_reported(:stale_logs(newest)) and any read_logs returned logs {
       any read_state returned state {
         is_newest_and_stale(newest, logs.events, state.remembered, context.now)
       }
@@ -258,14 +168,10 @@ spec fn was_gap_reported() -> Bool {
   any read_logs returned logs {
     any read_state returned state {
       any gap: Gap {
-        is_gap(gap, logs.events, state.remembered) and was_warned(Warning.gap(gap).message())
+        is_gap(gap, logs.events, state.remembered) and was_reported(:gap(gap))
       }
     }
   }
-}
-
-spec fn is_node_rostered(node: Str, rows: [Assignment]) -> Bool {
-  any row in rows { row.node == node }
 }
 
 spec fn did_a_delivery_fail() -> Bool {

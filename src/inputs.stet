@@ -6,6 +6,7 @@ import streams
 import system
 import ./command_line { Options }
 import ./events { Event, LineProblem, Node, is_credible, node_in_damaged, usable_event }
+import ./modems { is_keyed_by_mac }
 import ./outcome { Refusal }
 import ./roster { Assignment, RosterError, is_technician, parse_roster }
 import ./state_file { State, read_state }
@@ -39,6 +40,18 @@ pub data LogFile {
 const byte_order_mark = "\u{feff}"
 
 pub fn read_inputs(options: Options) -> Inputs {
+  // The inputs are just what was read, so a claim about them is one about the files.
+  claim succeeds == read_logs returned _
+  claim if succeeds {
+    (any read_roster returned rows { identical(rows, result.assignments) })
+      and (any read_state(_, _, now) returned state {
+        now == result.now and identical(state, result.state)
+      })
+      and any read_logs(_, now) returned logs { now == result.now and identical(logs, result.logs) }
+  }
+
+  claim if succeeds { is_keyed_by_mac(result.state.remembered) }
+
   sender = smtp.Address.parse(options.sender)
     else fail Refusal { message: "--from has to be an email address" }
   supervisor = parse_supervisor(options.supervisor)

@@ -12,7 +12,7 @@ import ./warnings { warn }
 const dry_run_sender = "dry-run"
 const separator_start: Text = "From {dry_run_sender} "
 
-// This comes before the state is saved, since a refusal has to leave that untouched.
+// Refuses the run if the mailbox may not be replaced.
 pub fn check_mailbox(file: cli.File) {
   claim fails == may_replace returned false
 

@@ -3,26 +3,28 @@
 part claim_terms
 
 import cli
+import file_changes { Snapshot }
 import smtp
 import server/mail
 import ./command_line { Options, refuse_repeated_options }
 import ./digests { Digest, plan_digests }
 import ./events { Event, Node, is_credible }
-import ./inputs { Inputs, LogFile, read_inputs, read_logs, read_roster }
+import ./inputs { LogFile, read_inputs, read_logs, read_roster }
 import ./mailbox { check_mailbox, may_replace, save_mailbox, write_dry_run }
-import ./mails { Outgoing, is_one_for_each_address, make_mails }
-import ./modems { Modem, Modems, is_last_known }
-import ./nodes { NodeReport, Plant, nodes_with_reduced, report_events, report_on }
+import ./mails { Outgoing, is_one_for_each_address, make_mails, plan_mails, serves }
+import ./modems { Modems }
+import ./nodes { Plant, is_still_reduced, report_events }
 import ./outcome { Outcome, Refusal }
-import ./recency { Gap, follows_on, has_fresh_event, is_gap, is_newest_and_stale, newest_if_stale }
+import ./recency { Gap, follows_on, has_fresh_event, is_gap, is_newest_and_stale }
 import ./relay {
   deliver, did_the_relay_fail_everyone, open_relay, send_all, was_accepted, was_tried,
 }
-import ./roster { Assignment, identity, unrostered_nodes }
+import ./roster { Assignment, identity, is_address_rostered, is_node_rostered }
 import ./state_file { read_state, remember, save_state }
 import ./summary { Summary, plan_summary }
-import ./warnings { Warning, input_warnings, node_warnings, warn, warn_of, was_warned }
-import ./wording { Context, carries, shows, summary_mail, to_mail }
+import ./survey { refuse_if_no_events, survey_plant }
+import ./warnings { warn, warn_of, was_reported }
+import ./wording { Context, summary_mail, to_mail }
 
 // Each mail that's sent or written is a digest or a summary of the roster, the logs and the state
 // file that the command names.
@@ -225,108 +227,46 @@ fn run(options: Options) -> Outcome {
 
   refuse_repeated_options()
   inputs = read_inputs(options)
-  stale = newest_if_stale(inputs.logs.events, inputs.state.remembered, inputs.now)
-  others = input_warnings(inputs, stale)
-  is_summary_left_out = inputs.is_summary_left_out()
-  Inputs { sender, supervisor, assignments, now, state, logs } = take inputs
-  context = Context { sender, now, skipped_lines: logs.skipped_lines, newest_if_stale: stale }
+  survey = survey_plant(inputs)
+  warn_of(survey.warnings)
+  refuse_if_no_events(survey)
+  mails = plan_mails(survey)
+  is_delivered = save_and_deliver(options, survey.snapshot, take survey.plant, mails)
+  if not is_delivered { return :not_all_delivered }
+  if survey.warnings.is_empty() { :delivered } else { :delivered_with_warnings }
+}
 
-  spec events = logs.events
-  spec skipped_nodes = logs.skipped_nodes
-  spec remembered = state.remembered
-  has_events = not logs.events.is_empty()
-  var unrostered = unrostered_nodes(logs.events, logs.skipped_nodes, assignments)
-  plant = report_events(take logs.events, now, take state.remembered)
-  prove lists_all_reduced(plant.reports, events, remembered)
-  troubled = nodes_with_reduced(plant.reports)
-  prove every event: Event {
-    if is_still_reduced(event, events, remembered) { troubled.has(event.node) }
+// Returns whether every mail was sent or written. The mailbox or the relay's settings are checked
+// first, since a refusal has to leave the state file untouched.
+fn save_and_deliver(
+  options: Options,
+  snapshot: Snapshot,
+  take plant: Plant,
+  mails: [Outgoing],
+) -> Bool {
+  proved require is_one_for_each_address(mails)
+  claim if succeeds and result {
+    every outgoing in mails { was_delivered(outgoing.message) }
   }
 
-  unrostered.add_all(unrostered_nodes([], troubled, assignments))
-  prove every node in troubled { is_node_rostered(node, assignments) or unrostered.has(node) }
-  prove every event in events {
-    is_node_rostered(event.node, assignments) or unrostered.has(event.node)
+  claim if succeeds and not result { did_a_delivery_fail() }
+  claim not open_relay returned _
+    or did_saving_fail()
+    or did_the_relay_fail_everyone()
+    or every outgoing in mails { was_tried(outgoing.message.to[0].address) }
+  claim if fails { mail.send never called and save_mailbox never called }
+  claim if fails { save_state never returned _ }
+  claim if fails {
+    open_relay failed _ or save_state failed _ or may_replace returned false
   }
 
-  prove every node in skipped_nodes { is_node_rostered(node, assignments) or unrostered.has(node) }
-
-  warnings = node_warnings(unrostered) + others
-  warn_of(warnings)
-
-  // These steps take each source of nodes by itself. Without them the search gives up.
-  prove every node in unrostered { was_node_reported(node) }
-  prove every event in events { is_rostered_or_reported(event.node, assignments) }
-  prove every node in skipped_nodes { is_rostered_or_reported(node, assignments) }
-  prove every event: Event {
-    if is_still_reduced(event, events, remembered) {
-      is_rostered_or_reported(event.node, assignments)
-    }
-  }
-
-  prove were_missing_nodes_reported()
-  prove were_flawed_files_reported()
-  prove if is_summary_left_out { was_summary_left_out(options) and not warnings.is_empty() }
-  prove if warnings.is_empty() { unrostered.is_empty() }
-  prove if warnings.is_empty() { were_inputs_sound() }
-
-  // The export failed or these are the wrong files, and the digests would say that all is well.
-  if not has_events {
-    if logs.skipped_lines == 0 { fail Refusal { message: "the logs have no events" } }
-    fail Refusal { message: "no line of the logs could be read" }
-  }
-
-  digests = plan_digests(assignments, plant.reports)
-  prove is_from_what_was_read(plant, now)
-  proof planned_digests_cover(assignments, plant.reports, events, remembered)
-  prove every row in assignments {
-    any digest in digests { covers(digest, row, events, remembered) }
-  }
-
-  summary: Summary? = if supervisor is some(address) and not is_summary_left_out {
-    plan_summary(address, assignments, plant.reports)
-  } else {
-    none
-  }
-
-  prove are_made_for(options, digests, summary, context)
-  mails = make_mails(digests, summary, context)
-  prove every row in assignments {
-    any outgoing in mails { serves(outgoing.message, row, events, remembered) }
-  }
-
-  prove every row in assignments {
-    any outgoing in mails {
-      outgoing.message.to.size == 1
-        and identity(outgoing.message.to[0].address) == identity(row.address)
-    }
-  }
-
-  is_delivered = if options.dry_run is some(file) {
+  if options.dry_run is some(file) {
     check_mailbox(file)
-    if options.save and not remember(options.state, state.snapshot, plant) {
-      return :not_all_delivered
-    }
-
+    if options.save and not remember(options.state, snapshot, plant) { return false }
     write_dry_run(file, mails)
   } else {
     relay = open_relay(options.no_tls)
-    if not remember(options.state, state.snapshot, plant) { return :not_all_delivered }
+    if not remember(options.state, snapshot, plant) { return false }
     send_all(relay, mails)
   }
-
-  // These steps go from the mails that were tried or delivered back to the people they're for.
-  prove if options.dry_run is none and not did_the_relay_fail_everyone() {
-    every row in assignments { was_tried(row.address) }
-  }
-
-  prove if options.dry_run is none and not did_the_relay_fail_everyone() { was_everyone_tried() }
-  prove if options.dry_run is not none { not open_relay returned _ }
-  prove if is_delivered {
-    every row in assignments { was_served(row, events, remembered) }
-  }
-
-  prove if is_delivered and summary is not none { was_summary_delivered() }
-  if not is_delivered { return :not_all_delivered }
-  if warnings.is_empty() { :delivered } else { :delivered_with_warnings }
 }

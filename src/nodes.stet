@@ -111,3 +111,22 @@ spec fn is_report_on(report: NodeReport, node: Str, modems: [Modem], now: Moment
     )
     and report.modem_count == modems.count(modem => modem.last.node == node)
 }
+
+// True if this event leaves its modem with reduced bonding.
+pub spec fn is_still_reduced(event: Event, events: [Event], remembered: Modems) -> Bool {
+  opaque
+  is_last_known(event, events, remembered) and 0 < event.bonded < event.provisioned
+}
+
+pub spec fn lists_all_reduced(
+  reports: Map<Node, NodeReport>,
+  events: [Event],
+  remembered: Modems,
+) -> Bool {
+  opaque
+  every event: Event {
+    if is_still_reduced(event, events, remembered) {
+      any modem in report_on(reports, event.node).reduced { modem.last == event }
+    }
+  }
+}

@@ -98,3 +98,11 @@ pub fn unrostered_nodes(events: [Event], others: [Node], assignments: [Assignmen
 
   unrostered
 }
+
+pub spec fn is_node_rostered(node: Str, rows: [Assignment]) -> Bool {
+  any row in rows { row.node == node }
+}
+
+pub spec fn is_address_rostered(address: Str, rows: [Assignment]) -> Bool {
+  any row in rows { identity(row.address) == address.lower_ascii() }
+}

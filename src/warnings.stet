@@ -2,7 +2,7 @@
 import system
 import ./events { Node }
 import ./inputs { Inputs }
-import ./recency { Gap, find_gap }
+import ./recency { Gap, find_gap, follows_on, is_gap }
 import ./wording { format_time }
 
 // A flaw that doesn't stop the run, but makes it exit with 1. They're reported in this order.
@@ -17,6 +17,23 @@ pub type Warning =
   | gap(Gap)
 
 pub fn Warning.message(self) -> Text {
+  // The whole program's claims rely on these words to name each node and file that's at fault.
+  claim if self is :unrostered_node(node) {
+    result == "node {node} is in the logs but not in the roster"
+  }
+
+  claim if self is :empty_log(name) {
+    result == "{name} is empty, or has only blank lines and comments"
+  }
+
+  claim if self is :cut_off_log(name) {
+    result == "{name} may be cut off, since its last line doesn't end in LF"
+  }
+
+  claim if self is :missing_state(name) {
+    result == "the state file {name} doesn't exist, so this run is starting afresh"
+  }
+
   match self {
     :unrostered_node(node) => "node {node} is in the logs but not in the roster"
     :empty_log(name) => "{name} is empty, or has only blank lines and comments"
@@ -40,21 +57,7 @@ pub fn node_warnings(unrostered: Set<Node>) -> List<Warning> {
 
 // Returns all the warnings but those about nodes.
 pub fn input_warnings(inputs: Inputs, newest_if_stale: Moment?) -> List<Warning> {
-  claim every file in inputs.logs.files {
-    if file.is_empty { result.has(:empty_log(file.name)) }
-  }
-
-  claim every file in inputs.logs.files {
-    if file.is_cut_off { result.has(:cut_off_log(file.name)) }
-  }
-
-  claim if inputs.logs.skipped_lines > 0 { result.has(:skipped_lines(inputs.logs.skipped_lines)) }
-  claim if inputs.state.missing_file is some(name) { result.has(:missing_state(name)) }
-  claim if inputs.is_summary_left_out() { result.has(:summary_left_out) }
-  claim if newest_if_stale is some(newest) { result.has(:stale_logs(newest)) }
-  claim if find_gap(inputs.logs.events, inputs.state.remembered) is some(gap) {
-    result.has(:gap(gap))
-  }
+  claim has_input_warnings(result, inputs, newest_if_stale)
 
   Inputs { logs, state, .. } = inputs
   var warnings = logs.files.filter(file => file.is_empty).map(file => Warning.empty_log(file.name))
@@ -67,14 +70,44 @@ pub fn input_warnings(inputs: Inputs, newest_if_stale: Moment?) -> List<Warning>
   warnings
 }
 
+pub spec fn has_input_warnings(
+  warnings: [Warning],
+  inputs: Inputs,
+  newest_if_stale: Moment?,
+) -> Bool {
+  (every file in inputs.logs.files {
+    if file.is_empty { warnings.has(:empty_log(file.name)) }
+  })
+    and (every file in inputs.logs.files {
+      if file.is_cut_off { warnings.has(:cut_off_log(file.name)) }
+    })
+    and (if inputs.logs.skipped_lines > 0 {
+      warnings.has(:skipped_lines(inputs.logs.skipped_lines))
+    })
+    and (if inputs.state.missing_file is some(name) { warnings.has(:missing_state(name)) })
+    and (if inputs.is_summary_left_out() { warnings.has(:summary_left_out) })
+    and (if newest_if_stale is some(newest) { warnings.has(:stale_logs(newest)) })
+    and (follows_on(inputs.logs.events, inputs.state.remembered) or any gap: Gap {
+      is_gap(gap, inputs.logs.events, inputs.state.remembered) and warnings.has(:gap(gap))
+    })
+}
+
 pub fn warn_of(warnings: [Warning]) {
-  claim every warning in warnings { was_warned(warning.message()) }
+  claim every warning: Warning {
+    if warnings.has(warning) { was_reported(warning) }
+  }
 
   for index, warning in warnings {
-    invariant every done in 0..index { was_warned(warnings[done].message()) }
+    invariant every done in 0..index { was_reported(warnings[done]) }
 
-    warn(warning.message())
+    report(warning)
   }
+}
+
+fn report(warning: Warning) {
+  claim any warn(message) returned _ { message == warning.message() }
+
+  warn(warning.message())
 }
 
 // Writes a line to standard error. Refusals and failed deliveries are reported this way too.
@@ -84,6 +117,6 @@ pub fn warn(message: Str) {
   Log.line("partial-digest: {system.unquoted_line(message)}")
 }
 
-pub spec fn was_warned(warning: Str) -> Bool {
-  any warn(message) returned _ { message == warning }
+pub spec fn was_reported(warning: Warning) -> Bool {
+  any report(given) returned _ { given == warning }
 }
