@@ -14,7 +14,8 @@ import ./samples { at, events_of, log_line }
 import ./state_format { encode_state }
 
 const roster_text = "node,email\nN1,ann@x.example\nN2,bo@x.example\nN3,Ann@x.example\n"
-const usual = "--roster roster.csv --from noc@x.example --now 2027-01-06T23:00:00Z"
+const usual_time = "2027-01-06T23:00:00Z"
+const usual: Text = "--roster roster.csv --from noc@x.example --now {usual_time}"
 
 fn log_of(lines: [Str]) -> Text { lines.map(line => "{log_line(line)}\n").join("") }
 
@@ -48,6 +49,12 @@ const bos_digest = """
 
   """
 
+// What `saved_mails` returns for the files that `with_tool` gives.
+const usual_digests: List<(Text, Text)> = [
+  ("ann@x.example", anns_digest),
+  ("bo@x.example", bos_digest),
+]
+
 fn letter_in(message: [u8]) -> Letter {
   (part, []) = mime.parse(message, mime.Limits {}) else panic("a damaged mail")
   [to] = part.headers.get_all("To") else panic("not one To")
@@ -64,14 +71,16 @@ fn saved_letters() -> List<Letter> {
 // Returns the recipient and the body of each mail in out.mbox.
 fn saved_mails() -> List<(Text, Text)> { saved_letters().map(letter => (letter.to, letter.body)) }
 
-fn dry_run(logs: Str) -> CommandResult { run_command("{usual} --dry-run out.mbox {logs}") }
+fn dry_run(arguments: Str, now: Str = usual_time, roster: Str = "roster.csv") -> CommandResult {
+  run_command("--roster {roster} --from noc@x.example --now {now} --dry-run out.mbox {arguments}")
+}
 
 test "a dry run writes one digest for each technician, and replaces the last dry run"
     with scenarios {
   with_tool(() => {
     for _ in 0..2 {
       expect dry_run("day.log") == CommandResult { stdout: "wrote 2 digests to out.mbox\n" }
-      expect saved_mails() == [("ann@x.example", anns_digest), ("bo@x.example", bos_digest)]
+      expect saved_mails() == usual_digests
     }
   })
 }
@@ -81,7 +90,7 @@ test "without a tie the order of the logs doesn't matter, and nor does giving on
   with_tool(() => {
     write_file("early.log", log_of(["07:00 N1 a 8/8 status", "07:00 N2 c 0/4 status"]))
     expect dry_run("day.log early.log day.log").exit_code == 0
-    expect saved_mails() == [("ann@x.example", anns_digest), ("bo@x.example", bos_digest)]
+    expect saved_mails() == usual_digests
   })
 }
 
@@ -130,7 +139,7 @@ test "a node that isn't in the roster is reported once, and is in nobody's diges
       stderr: "partial-digest: node N9 is in the logs but not in the roster\n",
     }
 
-    expect saved_mails() == [("ann@x.example", anns_digest), ("bo@x.example", bos_digest)]
+    expect saved_mails() == usual_digests
   })
 }
 
@@ -249,7 +258,7 @@ test "an empty log among others is named, and the digests don't mention it" with
       stderr: empty_log_warning("east.log"),
     }
 
-    expect saved_mails() == [("ann@x.example", anns_digest), ("bo@x.example", bos_digest)]
+    expect saved_mails() == usual_digests
   })
 }
 
@@ -278,7 +287,7 @@ test "a log may be cut off whatever its last line holds" with scenarios {
   with_tool(() => {
     write_file("cut.log", log_of(["07:00 N1 a 8/8 status"]) + each("# the e", " ", "\r"))
     expect dry_run("cut.log day.log").stderr == cut_off_warning("cut.log")
-    expect saved_mails() == [("ann@x.example", anns_digest), ("bo@x.example", bos_digest)]
+    expect saved_mails() == usual_digests
 
     write_file("cut.log", log_line("08:00 N1 a 30/32 lost 17,"))
     expect dry_run("cut.log") == CommandResult {
@@ -625,7 +634,7 @@ test "whatever fails, a dry run's mailbox is whole or isn't there" with scenario
   with_tool(() => {
     result = simulate(() => dry_run("day.log"))
     if result.exit_code == 0 or read_file("out.mbox") is not none {
-      expect saved_mails() == [("ann@x.example", anns_digest), ("bo@x.example", bos_digest)]
+      expect saved_mails() == usual_digests
     }
 
     expect dry_run("day.log").exit_code == 0
@@ -636,7 +645,7 @@ test "two dry runs at once don't mix their mails" with scenarios {
   with_tool(() => {
     results = simulate(only: [], () => tasks.map_index(2, _ => dry_run("day.log")))
     expect results.all(result => result.exit_code == 0)
-    expect saved_mails() == [("ann@x.example", anns_digest), ("bo@x.example", bos_digest)]
+    expect saved_mails() == usual_digests
   })
 }
 
@@ -653,7 +662,7 @@ test "a dry run lists and counts remembered modems, and leaves their file alone"
     write_file("more.log", log_of(["12:00 N2 c 4/4 status", "08:30 N1 a 8/8 status"]))
     expect dry_run("--state plant.state more.log")
       == CommandResult { stdout: "wrote 2 digests to out.mbox\n" }
-    expect saved_mails() == [("ann@x.example", anns_digest), ("bo@x.example", bos_digest)]
+    expect saved_mails() == usual_digests
     expect read_file_bytes("plant.state") == state
   })
 }
@@ -666,7 +675,7 @@ test "a state file that doesn't exist is reported, and a dry run doesn't make it
       stderr: afresh_warning,
     }
 
-    expect saved_mails() == [("ann@x.example", anns_digest), ("bo@x.example", bos_digest)]
+    expect saved_mails() == usual_digests
     expect read_file_bytes("plant.state") is none
   })
 }
@@ -790,7 +799,7 @@ test "a failed delivery doesn't lose the day, and nor does a roster of just thos
     expect send_with_state("more.log").stdout == result.stdout
     write_file("roster.csv", roster_text)
     expect dry_run("--state plant.state more.log").exit_code == 0
-    expect saved_mails() == [("ann@x.example", anns_digest), ("bo@x.example", bos_digest)]
+    expect saved_mails() == usual_digests
   })
 }
 
@@ -900,13 +909,8 @@ test "--save writes no mailbox if it can't save" with scenarios {
   })
 }
 
-fn night(now: Str, arguments: Str, roster: Str = "roster.csv") -> CommandResult {
-  run_command(
-    "--roster {roster} --from noc@cable.example --now {now} --dry-run out.mbox {arguments}"
-  )
-}
-
-test "the ticket's nights" with scenarios {
+test "a month of nights keeps every modem, and its trial and refused runs change nothing"
+    with scenarios {
   jan04 = """
     2027-01-04T08:00:00Z N1 00:1a:2b:00:00:01 31/32 lost 17
     2027-01-04T09:00:00Z N2 00:1a:2b:00:00:02 0/32 status
@@ -919,8 +923,8 @@ test "the ticket's nights" with scenarios {
 
     """
   with_tool(() => {
-    write_file("roster.csv", "node,email\nN1,ann@cable.example\nN2,bo@cable.example\n")
-    write_file("bo.csv", "node,email\nN2,bo@cable.example\n")
+    write_file("roster.csv", "node,email\nN1,ann@x.example\nN2,bo@x.example\n")
+    write_file("bo.csv", "node,email\nN2,bo@x.example\n")
     write_file("jan04.log", jan04)
     write_file("trial.log", "2027-01-05T12:00:00Z N1 00:1a:2b:00:00:01 32/32 restored 17\n")
     write_file("jan06.log", jan06)
@@ -929,21 +933,21 @@ test "the ticket's nights" with scenarios {
     wrote = "wrote 2 digests to out.mbox\n"
     saved = "saved 4 modems (2 reduced, 1 offline) to plant.state\n"
 
-    expect night("2027-01-04T23:00:00Z", "{saving} jan04.log") == CommandResult {
+    expect dry_run("{saving} jan04.log", now: "2027-01-04T23:00:00Z") == CommandResult {
       exit_code: 1,
       stdout: "saved 3 modems (2 reduced, 1 offline) to plant.state\n{wrote}",
       stderr: afresh_warning,
     }
 
-    expect night("2027-01-05T23:00:00Z", "--state plant.state trial.log") == CommandResult {
+    expect dry_run("--state plant.state trial.log", now: "2027-01-05T23:00:00Z") == CommandResult {
       exit_code: 1,
       stdout: wrote,
-      stderr: gap_report("2027-01-04 10:00", "2027-01-05 12:00"),
+      stderr: gap_warning("2027-01-04 10:00", "2027-01-05 12:00"),
     }
 
-    gap = gap_report("2027-01-04 10:00", "2027-01-06 10:00")
+    gap = gap_warning("2027-01-04 10:00", "2027-01-06 10:00")
     for (log, stderr) in [("jan06.log", gap), ("jan04.log", "")] {
-      expect night("2027-01-06T23:00:00Z", "{saving} {log}") == CommandResult {
+      expect dry_run("{saving} {log}") == CommandResult {
         exit_code: if stderr == "" { 0 } else { 1 },
         stdout: saved + wrote,
         stderr,
@@ -956,23 +960,24 @@ test "the ticket's nights" with scenarios {
       ]
     }
 
-    expect night("2027-01-07T23:00:00Z", "{saving} empty.log") == CommandResult {
+    expect dry_run("{saving} empty.log", now: "2027-01-07T23:00:00Z") == CommandResult {
       exit_code: 2,
       stderr: empty_log_warning("empty.log") + "partial-digest: the logs have no events\n",
     }
 
-    expect night("2027-01-06T19:59:59Z", "{saving} jan04.log")
+    expect dry_run("{saving} jan04.log", now: "2027-01-06T19:59:59Z")
       == refusal("the state file plant.state holds an event that's dated after the digest's time")
-    expect night("2027-02-03T09:00:01Z", "{saving} feb03.log", "bo.csv") == CommandResult {
-      exit_code: 1,
-      stdout: "{saved}wrote 1 digest to out.mbox\n",
-      stderr: "partial-digest: node N1 is in the logs but not in the roster\n"
-        + gap_report("2027-01-06 20:00", "2027-02-03 08:00"),
-    }
+    expect dry_run("{saving} feb03.log", now: "2027-02-03T09:00:01Z", roster: "bo.csv")
+      == CommandResult {
+        exit_code: 1,
+        stdout: "{saved}wrote 1 digest to out.mbox\n",
+        stderr: "partial-digest: node N1 is in the logs but not in the roster\n"
+          + gap_warning("2027-01-06 20:00", "2027-02-03 08:00"),
+      }
 
     expect saved_mails()[0].1.lines()[2..]
       == ["Node N2: 0 reduced, 1 offline (1 not seen for 30 days), of 2 modems in the logs"]
-    expect night("2027-01-06T23:00:00Z", "--state jan04.log --save jan06.log")
+    expect dry_run("--state jan04.log --save jan06.log")
       == refusal("the state file jan04.log wasn't saved by this program")
     expect read_file("jan04.log") == jan04
   })
@@ -1059,11 +1064,11 @@ test "each night's digests are those of one run that's given every log so far" (
       known += times
       is_stale = known.all(time => now - time > 24h)
 
-      expect night("{now}", logs).exit_code == (if is_stale { 1 } else { 0 })
+      expect dry_run(logs, now: "{now}").exit_code == (if is_stale { 1 } else { 0 })
       expected = saved_letters()
       for repeat in 0..2 {
         exit_code = if is_stale or (repeat == 0 and (number == 0 or has_gap)) { 1 } else { 0 }
-        expect night("{now}", "{saving} {number}.log").exit_code == exit_code
+        expect dry_run("{saving} {number}.log", now: "{now}").exit_code == exit_code
         expect saved_letters() == expected
       }
     }
@@ -1134,8 +1139,8 @@ test "wherever one run meets another, the state is as if they had taken turns" w
   })
 }
 
-const plant_roster = "node,email\nN1,ann@cable.example\nN2,ann@cable.example\nN2,bo@cable.example\n"
-  + "N3,bo@cable.example\n"
+const plant_roster =
+  "node,email\nN1,ann@x.example\nN2,ann@x.example\nN2,bo@x.example\n" + "N3,bo@x.example\n"
 
 const plant_log = """
   2027-01-06T08:10:00Z N1 00:1a:2b:00:00:01 31/32 lost 17
@@ -1151,20 +1156,19 @@ test "a dry run puts the summary last, with the worst node first" with scenarios
   with_tool(() => {
     write_file("roster.csv", plant_roster)
     write_file("day.log", "2027-01-06T08:00:00Z N9 00:1a:2b:00:00:07 23/24 status\n{plant_log}")
-    expect night("2027-01-06T23:00:00Z", "day.log").exit_code == 1
+    expect dry_run("day.log").exit_code == 1
     digests = saved_letters()
 
-    expect night("2027-01-06T23:00:00Z", "--supervisor sue@cable.example day.log")
-      == CommandResult {
-        exit_code: 1,
-        stdout: "wrote 2 digests and 1 summary to out.mbox\n",
-        stderr: "partial-digest: node N9 is in the logs but not in the roster\n",
-      }
+    expect dry_run("{to_sue} day.log") == CommandResult {
+      exit_code: 1,
+      stdout: "wrote 2 digests and 1 summary to out.mbox\n",
+      stderr: "partial-digest: node N9 is in the logs but not in the roster\n",
+    }
 
     expect saved_letters()
       == digests + [
         Letter {
-          to: "sue@cable.example",
+          to: "sue@x.example",
           subject: "Partial service summary 2027-01-06: 4 modems on reduced bonding",
           body: """
             Modems on reduced bonding at 2027-01-06 23:00 UTC
@@ -1181,9 +1185,9 @@ test "a dry run puts the summary last, with the worst node first" with scenarios
 
 test "a plant with nothing reduced still has a summary" with scenarios {
   with_tool(() => {
-    write_file("roster.csv", "node,email\nN1,ann@cable.example\n")
+    write_file("roster.csv", "node,email\nN1,ann@x.example\n")
     write_file("day.log", "2027-01-06T11:00:00Z N1 00:1a:2b:00:00:05 32/32 status\n")
-    expect night("2027-01-06T23:00:00Z", "--supervisor sue@cable.example day.log")
+    expect dry_run("{to_sue} day.log")
       == CommandResult { stdout: "wrote 1 digest and 1 summary to out.mbox\n" }
     expect saved_mails()[1].1.lines()[1..] == ["", "No node has a reduced modem."]
   })
@@ -1196,25 +1200,25 @@ test "the summary has remembered modems, and a refused night adds none" with sce
     write_file("extra.log", "2027-01-07T07:00:00Z N3 00:1a:2b:00:00:09 31/32 lost 2\n")
     write_file("jan07.log", "2027-01-07T09:00:00Z N2 00:1a:2b:00:00:03 32/32 restored 4\n")
     write_file("empty.log", "")
-    sue = "--supervisor sue@cable.example {saving}"
+    sue = "{to_sue} {saving}"
     wrote = "wrote 2 digests and 1 summary to out.mbox\n"
-    expect night("2027-01-06T23:00:00Z", "{sue} jan06.log") == CommandResult {
+    expect dry_run("{sue} jan06.log") == CommandResult {
       exit_code: 1,
       stdout: "saved 6 modems (3 reduced, 2 offline) to plant.state\n{wrote}",
       stderr: afresh_warning,
     }
 
     jan07 = "2027-01-07T23:00:00Z"
-    expect night(jan07, "--supervisor sue {saving} extra.log")
+    expect dry_run("--supervisor sue {saving} extra.log", now: jan07)
       == refusal("--supervisor has to be an email address")
-    expect night(jan07, "{sue} --supervisor vic@cable.example extra.log")
+    expect dry_run("{sue} --supervisor vic@x.example extra.log", now: jan07)
       == refusal("--supervisor can be given only once")
-    expect night(jan07, "{sue} empty.log") == CommandResult {
+    expect dry_run("{sue} empty.log", now: jan07) == CommandResult {
       exit_code: 2,
       stderr: empty_log_warning("empty.log") + "partial-digest: the logs have no events\n",
     }
 
-    expect night(jan07, "{sue} jan07.log")
+    expect dry_run("{sue} jan07.log", now: jan07)
       == CommandResult { stdout: "saved 6 modems (2 reduced, 2 offline) to plant.state\n{wrote}" }
     expect saved_mails()[2].1.lines()[2..] == [
       "Node N1: 1 reduced, 0 offline, of 2 modems in the logs",
@@ -1266,7 +1270,7 @@ test "a supervisor who is in the roster gets only their digest, and the engineer
       + "who may get only their digest\n"
     expect dry_run("{option} day.log")
       == CommandResult { exit_code: 1, stdout: "wrote 2 digests to out.mbox\n", stderr }
-    expect saved_mails() == [("ann@x.example", anns_digest), ("bo@x.example", bos_digest)]
+    expect saved_mails() == usual_digests
     expect run_command("{usual} {option} day.log") == CommandResult {
       exit_code: 1,
       stdout: "sent to ann@x.example\nsent to bo@x.example\n",
@@ -1298,14 +1302,13 @@ test "after a relay was down, the summary is named as missed, and can be sent by
 
 test "an old log that's given again isn't mailed as today's all-clear" with scenarios {
   with_tool(() => {
-    write_file("roster.csv", "node,email\nN1,ann@cable.example\n")
+    write_file("roster.csv", "node,email\nN1,ann@x.example\n")
     write_file("dec01.log", "2026-12-01T08:00:00Z N1 00:1a:2b:00:00:01 32/32 status\n")
-    expect night("2027-01-06T23:00:00Z", "--supervisor sue@cable.example dec01.log")
-      == CommandResult {
-        exit_code: 1,
-        stdout: "wrote 1 digest and 1 summary to out.mbox\n",
-        stderr: "partial-digest: the logs are stale, since the newest event is from 2026-12-01 08:00 UTC\n",
-      }
+    expect dry_run("{to_sue} dec01.log") == CommandResult {
+      exit_code: 1,
+      stdout: "wrote 1 digest and 1 summary to out.mbox\n",
+      stderr: "partial-digest: the logs are stale, since the newest event is from 2026-12-01 08:00 UTC\n",
+    }
 
     for mail in saved_letters() {
       expect mail.body.lines()[..3] == [
@@ -1317,14 +1320,14 @@ test "an old log that's given again isn't mailed as today's all-clear" with scen
   })
 }
 
-fn gap_report(from: Str, to: Str) -> Text {
+fn gap_warning(from: Str, to: Str) -> Text {
   "partial-digest: there's a gap from {from} UTC, the newest remembered event, "
     + "to {to} UTC, the next one in the logs\n"
 }
 
 test "a missed night is reported, and its log can be given to the next run" with scenarios {
   with_tool(() => {
-    write_file("roster.csv", "node,email\nN1,ann@cable.example\n")
+    write_file("roster.csv", "node,email\nN1,ann@x.example\n")
     write_file("jan04.log", "2027-01-04T22:00:00Z N1 00:1a:2b:00:00:01 31/32 lost 17\n")
     write_file(
       "jan05.log",
@@ -1337,41 +1340,40 @@ test "a missed night is reported, and its log can be given to the next run" with
     write_file("jan06.log", "2027-01-06T08:00:00Z N1 00:1a:2b:00:00:02 32/32 status\n")
     write_file("jan07.log", "2027-01-07T08:00:00Z N1 00:1a:2b:00:00:04 31/32 lost 9\n")
     wrote = "wrote 1 digest to out.mbox\n"
-    expect night("2027-01-04T23:00:00Z", "{saving} jan04.log") == CommandResult {
+    expect dry_run("{saving} jan04.log", now: "2027-01-04T23:00:00Z") == CommandResult {
       exit_code: 1,
       stdout: "saved 1 modem (1 reduced, 0 offline) to plant.state\n{wrote}",
       stderr: afresh_warning,
     }
 
     // A log that's already remembered doesn't hide the gap.
-    expect night("2027-01-06T23:00:00Z", "{saving} jan04.log jan06.log") == CommandResult {
+    expect dry_run("{saving} jan04.log jan06.log") == CommandResult {
       exit_code: 1,
       stdout: "saved 2 modems (1 reduced, 0 offline) to plant.state\n{wrote}",
-      stderr: gap_report("2027-01-04 22:00", "2027-01-06 08:00"),
+      stderr: gap_warning("2027-01-04 22:00", "2027-01-06 08:00"),
     }
 
     expect saved_mails()[0].1.lines()[1] == ""
 
     // The next event is exactly 24 hours after the newest remembered one.
-    expect night("2027-01-07T23:00:00Z", "{saving} jan05.log jan07.log")
+    expect dry_run("{saving} jan05.log jan07.log", now: "2027-01-07T23:00:00Z")
       == CommandResult { stdout: "saved 4 modems (2 reduced, 0 offline) to plant.state\n{wrote}" }
     expect saved_mails()[0].1.lines()[3..] == [
       "  00:1a:2b:00:00:03  31/32  for 2d 14h  lost 4  last seen 2027-01-05",
       "  00:1a:2b:00:00:04  31/32  for 15h 00m  lost 9",
     ]
+  })
+}
 
-    // A garbled line doesn't clear a remembered modem.
-    write_file(
-      "jan08.log",
-      """
-        2027-01-08T07:00:00Z N1 00:1a:2b:00:00:02 32/32 status
-        2027-01-08T09:00:00Z N1 00:1a:2b:00:00:04 30/3 lost 18
-
-        """,
-    )
-    result = night("2027-01-08T23:00:00Z", "{saving} jan08.log")
-    expect result.exit_code == 1 and result.stderr.starts_with("jan08.log:2: skipped: ")
-    expect result.stdout == "saved 4 modems (2 reduced, 0 offline) to plant.state\n{wrote}"
+test "a garbled line doesn't clear a remembered modem" with scenarios {
+  with_tool(() => {
+    write_file("roster.csv", "node,email\nN1,ann@x.example\n")
+    write_file("plant.state", state_after(["07:00 N1 a 32/32 status", "08:00 N1 b 31/32 lost 9"]))
+    write_file("more.log", log_of(["09:00 N1 a 32/32 status", "10:00 N1 b 30/3 lost 18"]))
+    result = dry_run("{saving} more.log")
+    expect result.exit_code == 1 and result.stderr.starts_with("more.log:2: skipped: ")
+    expect result.stdout
+      == "saved 2 modems (1 reduced, 0 offline) to plant.state\nwrote 1 digest to out.mbox\n"
   })
 }
 
@@ -1380,14 +1382,14 @@ test "stale logs and a gap are reported before any mail, and a failed mail outra
   with_tool(() => {
     write_file("jan01.log", "2027-01-01T08:00:00Z N1 00:1a:2b:00:00:01 31/32 lost 17\n")
     write_file("jan03.log", "2027-01-03T08:00:00Z N1 00:1a:2b:00:00:02 31/32 lost 17\n")
-    expect night("2027-01-01T23:00:00Z", "{saving} jan01.log").stderr == afresh_warning
+    expect dry_run("{saving} jan01.log", now: "2027-01-01T23:00:00Z").stderr == afresh_warning
     set_peer("relay", :down)
     result = send_with_state("jan03.log")
     expect result.exit_code == 3
     expect result.stdout == "saved 2 modems (2 reduced, 0 offline) to plant.state\n"
     expect result.stderr.starts_with(
       "partial-digest: the logs are stale, since the newest event is from 2027-01-03 08:00 UTC\n"
-        + gap_report("2027-01-01 08:00", "2027-01-03 08:00")
+        + gap_warning("2027-01-01 08:00", "2027-01-03 08:00")
         + "partial-digest: not sent to ann@x.example: "
     )
   })
@@ -1399,10 +1401,10 @@ const bad_line_opening = "Modems on reduced bonding at 2027-01-06 23:00 UTC\n"
 
 test "an event from an unset clock is skipped, and doesn't start a duration" with scenarios {
   with_tool(() => {
-    write_file("roster.csv", "node,email\nN1,ann@cable.example\n")
+    write_file("roster.csv", "node,email\nN1,ann@x.example\n")
     unset = "1970-01-01T00:00:10Z N1 00:1a:2b:00:00:01 31/32 lost 17\n"
     write_file("day.log", "{unset}2027-01-06T08:00:00Z N1 00:1a:2b:00:00:01 30/32 lost 18\n")
-    expect night("2027-01-06T23:00:00Z", "day.log") == CommandResult {
+    expect dry_run("day.log") == CommandResult {
       exit_code: 1,
       stdout: "wrote 1 digest to out.mbox\n",
       stderr: "day.log:1: skipped: the event is dated before 2010\n"
@@ -1415,7 +1417,7 @@ test "an event from an unset clock is skipped, and doesn't start a duration" wit
 
     // Nor is it passed over in silence when there's a later event.
     write_file("day.log", "2027-01-06T08:00:00Z N1 00:1a:2b:00:00:01 32/32 status\n{unset}")
-    result = night("2027-01-06T23:00:00Z", "day.log")
+    result = dry_run("day.log")
     expect result.exit_code == 1 and result.stderr.starts_with("day.log:2: skipped: ")
   })
 }
@@ -1423,7 +1425,7 @@ test "an event from an unset clock is skipped, and doesn't start a duration" wit
 test "the first moment of 2010 is usable, and logs exactly 24 hours old aren't stale"
     with scenarios {
   with_tool(() => {
-    write_file("roster.csv", "node,email\nN1,ann@cable.example\n")
+    write_file("roster.csv", "node,email\nN1,ann@x.example\n")
     write_file(
       "edge.log",
       """
@@ -1432,8 +1434,7 @@ test "the first moment of 2010 is usable, and logs exactly 24 hours old aren't s
 
         """,
     )
-    expect night("2027-01-06T23:00:00Z", "edge.log")
-      == CommandResult { stdout: "wrote 1 digest to out.mbox\n" }
+    expect dry_run("edge.log") == CommandResult { stdout: "wrote 1 digest to out.mbox\n" }
   })
 }
 
@@ -1475,8 +1476,8 @@ test "a state file is used as it is, even if it remembers what would now be skip
 const dry_runs_mail = """
   From dry-run Tue Jan  5 23:00:00 2027
   Date: Tue, 05 Jan 2027 23:00:00 +0000
-  From: noc@cable.example
-  To: ann@cable.example
+  From: noc@x.example
+  To: ann@x.example
   Subject: Partial service 2027-01-05: 0 modems on reduced bonding
 
   Modems on reduced bonding at 2027-01-05 23:00 UTC
@@ -1488,8 +1489,8 @@ const dry_runs_mail = """
 
 const sues_mail = """
   Date: Wed, 06 Jan 2027 10:00:00 +0000
-  From: sue@cable.example
-  To: noc@cable.example
+  From: sue@x.example
+  To: noc@x.example
   Subject: Work on N1
 
   The amplifier is to be replaced on Friday.
@@ -1499,7 +1500,7 @@ const sues_mail = """
 
 test "a dry run won't replace mail that was added to an earlier dry run's" with scenarios {
   with_tool(() => {
-    mailbox = "{dry_runs_mail}From sue@cable.example Wed Jan  6 10:00:00 2027\n{sues_mail}"
+    mailbox = "{dry_runs_mail}From sue@x.example Wed Jan  6 10:00:00 2027\n{sues_mail}"
     write_file("out.mbox", mailbox)
     result = dry_run("{saving} day.log")
     expect result.exit_code == 2 and result.stdout == ""
