@@ -5,8 +5,8 @@ import extra/mbox
 import extra/mime
 import server/scenarios {
   Checkpoint, CommandResult, check_all_or_nothing, check_concurrent, checkpoint, mail_relay_address,
-  main_host, set_certificate_problem, set_peer, start_command, wait, read_file, read_file_bytes,
-  run_command, write_file,
+  main_host, read_file, read_file_bytes, run_command, set_certificate_problem, set_peer,
+  start_command, wait, write_file,
 }
 import ./model { Day, Letter, Memory, Sightings, busy_day, quiet_day }
 import ./modems { replay }
@@ -14,8 +14,6 @@ import ./samples { at, events_of, log_line }
 import ./state_format { encode_state }
 
 const roster_text = "node,email\nN1,ann@x.example\nN2,bo@x.example\nN3,Ann@x.example\n"
-const usual_time = "2027-01-06T23:00:00Z"
-const usual: Text = "--roster roster.csv --from noc@x.example --now {usual_time}"
 
 fn log_of(lines: [Str]) -> Text { lines.map(line => "{log_line(line)}\n").join("") }
 
@@ -55,6 +53,19 @@ const usual_digests: List<(Text, Text)> = [
   ("bo@x.example", bos_digest),
 ]
 
+const usual_time = "2027-01-06T23:00:00Z"
+const usual: Text = "--roster roster.csv --from noc@x.example --now {usual_time}"
+const saving = "--state plant.state --save"
+const to_sue = "--supervisor sue@x.example"
+
+fn dry_run(arguments: Str, now: Str = usual_time, roster: Str = "roster.csv") -> CommandResult {
+  run_command("--roster {roster} --from noc@x.example --now {now} --dry-run out.mbox {arguments}")
+}
+
+fn send() -> CommandResult { run_command("{usual} day.log") }
+
+fn send_with_state(logs: Str) -> CommandResult { run_command("{usual} --state plant.state {logs}") }
+
 fn letter_in(message: [u8]) -> Letter {
   (part, []) = mime.parse(message, mime.Limits {}) else panic("a damaged mail")
   [to] = part.headers.get_all("To") else panic("not one To")
@@ -71,8 +82,39 @@ fn saved_letters() -> List<Letter> {
 // Returns the recipient and the body of each mail in out.mbox.
 fn saved_mails() -> List<(Text, Text)> { saved_letters().map(letter => (letter.to, letter.body)) }
 
-fn dry_run(arguments: Str, now: Str = usual_time, roster: Str = "roster.csv") -> CommandResult {
-  run_command("--roster {roster} --from noc@x.example --now {now} --dry-run out.mbox {arguments}")
+fn bodies_for(since: Checkpoint, address: Str) -> List<Text> {
+  since.outgoing_calls("MAIL {address}").map(call => call.body.replace("\r\n", "\n"))
+}
+
+// Returns the mails that the relay has had, each with the recipient on its envelope.
+fn sent_letters(since: Checkpoint) -> List<Letter> {
+  since.outgoing_calls("").map(call => {
+    ["MAIL", to, "from", "noc@x.example"] =
+      call.text.lines()[0].words().list() else panic("not one recipient")
+    Letter { to, subject: call.header("Subject"), body: call.body }
+  })
+}
+
+fn state_after(lines: [Str]) -> List<u8> { encode_state(replay(events_of(lines)).values()) }
+
+fn refusal(message: Str) -> CommandResult {
+  CommandResult { exit_code: 2, stderr: "partial-digest: {message}\n" }
+}
+
+fn empty_log_warning(name: Str) -> Text {
+  "partial-digest: {name} is empty, or has only blank lines and comments\n"
+}
+
+fn cut_off_warning(name: Str) -> Text {
+  "partial-digest: {name} may be cut off, since its last line doesn't end in LF\n"
+}
+
+const afresh_warning =
+  "partial-digest: the state file plant.state doesn't exist, so this run is starting afresh\n"
+
+fn gap_warning(from: Str, to: Str) -> Text {
+  "partial-digest: there's a gap from {from} UTC, the newest remembered event, "
+    + "to {to} UTC, the next one in the logs\n"
 }
 
 test "a dry run writes one digest for each technician, and replaces the last dry run"
@@ -228,10 +270,6 @@ test "without --now, an event is skipped if it's dated after the time of the run
   })
 }
 
-fn empty_log_warning(name: Str) -> Text {
-  "partial-digest: {name} is empty, or has only blank lines and comments\n"
-}
-
 test "logs with no events stop the run, so nobody is told that all is well" with scenarios {
   with_tool(() => {
     write_file("east.log", "")
@@ -260,10 +298,6 @@ test "an empty log among others is named, and the digests don't mention it" with
 
     expect saved_mails() == usual_digests
   })
-}
-
-fn cut_off_warning(name: Str) -> Text {
-  "partial-digest: {name} may be cut off, since its last line doesn't end in LF\n"
 }
 
 test "a log that breaks off inside an event is reported, and names no channel" with scenarios {
@@ -320,10 +354,6 @@ test "wherever a log is cut, no wrong channel is named, and exit code 0 means a 
       expect lost == "2 unnamed channels" or names.all(name => name is "17" | "19" | "28")
     }
   })
-}
-
-fn refusal(message: Str) -> CommandResult {
-  CommandResult { exit_code: 2, stderr: "partial-digest: {message}\n" }
 }
 
 test "input that can't be used stops the run before any digest" with scenarios {
@@ -462,21 +492,6 @@ test "a mailbox that can't be written is a failure" with scenarios {
       exit_code: 3,
       stderr: "partial-digest: the mailbox wasn't written: gone/out.mbox: no such file or folder\n",
     }
-  })
-}
-
-fn send() -> CommandResult { run_command("{usual} day.log") }
-
-fn bodies_for(since: Checkpoint, address: Str) -> List<Text> {
-  since.outgoing_calls("MAIL {address}").map(call => call.body.replace("\r\n", "\n"))
-}
-
-// Returns the mails that the relay has had, each with the recipient on its envelope.
-fn sent_letters(since: Checkpoint) -> List<Letter> {
-  since.outgoing_calls("").map(call => {
-    ["MAIL", to, "from", "noc@x.example"] =
-      call.text.lines()[0].words().list() else panic("not one recipient")
-    Letter { to, subject: call.header("Subject"), body: call.body }
   })
 }
 
@@ -649,11 +664,6 @@ test "two dry runs at once don't mix their mails" with scenarios {
   })
 }
 
-fn state_after(lines: [Str]) -> List<u8> { encode_state(replay(events_of(lines)).values()) }
-
-const afresh_warning =
-  "partial-digest: the state file plant.state doesn't exist, so this run is starting afresh\n"
-
 test "a dry run lists and counts remembered modems, and leaves their file alone" with scenarios {
   with_tool(() => {
     state =
@@ -763,8 +773,6 @@ test "a node that isn't in the roster is reported while a remembered modem on it
   })
 }
 
-fn send_with_state(logs: Str) -> CommandResult { run_command("{usual} --state plant.state {logs}") }
-
 test "a sending run saves the state before its first mail, and the next run goes on from it"
     with scenarios {
   with_tool(() => {
@@ -833,8 +841,6 @@ test "a run whose settings or inputs are refused saves nothing" with scenarios {
     }
   })
 }
-
-const saving = "--state plant.state --save"
 
 test "--save needs both --state and --dry-run" with scenarios {
   with_tool(() => {
@@ -1227,8 +1233,6 @@ test "the summary has remembered modems, and a refused night adds none" with sce
   })
 }
 
-const to_sue = "--supervisor sue@x.example"
-
 test "a malformed or repeated --supervisor stops the run before anything is saved or sent"
     with scenarios {
   with_tool(() => {
@@ -1318,11 +1322,6 @@ test "an old log that's given again isn't mailed as today's all-clear" with scen
       ]
     }
   })
-}
-
-fn gap_warning(from: Str, to: Str) -> Text {
-  "partial-digest: there's a gap from {from} UTC, the newest remembered event, "
-    + "to {to} UTC, the next one in the logs\n"
 }
 
 test "a missed night is reported, and its log can be given to the next run" with scenarios {
