@@ -41,7 +41,7 @@ const anns_digest = """
 
   """
 
-const bos_digest = """
+pub const bos_digest = """
   Modems on reduced bonding at 2027-01-06 23:00 UTC
 
   Node N2: 0 reduced, 0 offline, of 1 modem in the logs
@@ -49,15 +49,15 @@ const bos_digest = """
   """
 
 // What `saved_mails` returns for the files that `with_tool` gives.
-const usual_digests: List<(Text, Text)> = [
+pub const usual_digests: List<(Text, Text)> = [
   ("ann@x.example", anns_digest),
   ("bo@x.example", bos_digest),
 ]
 
 const usual_time = "2027-01-06T23:00:00Z"
-const usual: Text = "--roster roster.csv --from noc@x.example --now {usual_time}"
+pub const usual: Text = "--roster roster.csv --from noc@x.example --now {usual_time}"
 pub const saving = "--state plant.state --save"
-const to_sue = "--supervisor sue@x.example"
+pub const to_sue = "--supervisor sue@x.example"
 
 pub fn dry_run(arguments: Str, now: Str = usual_time, roster: Str = "roster.csv") -> CommandResult {
   run_command("--roster {roster} --from noc@x.example --now {now} --dry-run out.mbox {arguments}")
@@ -65,7 +65,9 @@ pub fn dry_run(arguments: Str, now: Str = usual_time, roster: Str = "roster.csv"
 
 fn send() -> CommandResult { run_command("{usual} day.log") }
 
-fn send_with_state(logs: Str) -> CommandResult { run_command("{usual} --state plant.state {logs}") }
+pub fn send_with_state(logs: Str) -> CommandResult {
+  run_command("{usual} --state plant.state {logs}")
+}
 
 fn letter_in(message: [u8]) -> Letter {
   (part, []) = mime.parse(message, mime.Limits {}) else panic("a damaged mail")
@@ -75,7 +77,7 @@ fn letter_in(message: [u8]) -> Letter {
   Letter { to: to.utf8_lossy(), subject, body: body.replace("\r\n", "\n") }
 }
 
-fn saved_letters() -> List<Letter> {
+pub fn saved_letters() -> List<Letter> {
   mailbox = read_file_bytes("out.mbox") else panic("no mailbox")
   mbox.parse(mailbox).map(message => letter_in(message.bytes))
 }
@@ -104,18 +106,18 @@ fn refusal(message: Str) -> CommandResult {
   CommandResult { exit_code: 2, stderr: "partial-digest: {message}\n" }
 }
 
-fn empty_log_warning(name: Str) -> Text {
+pub fn empty_log_warning(name: Str) -> Text {
   "partial-digest: {name} is empty, or has only blank lines and comments\n"
 }
 
-fn cut_off_warning(name: Str) -> Text {
+pub fn cut_off_warning(name: Str) -> Text {
   "partial-digest: {name} may be cut off, since its last line doesn't end in LF\n"
 }
 
-const afresh_warning =
+pub const afresh_warning =
   "partial-digest: the state file plant.state doesn't exist, so this run is starting afresh\n"
 
-fn gap_warning(from: Str, to: Str) -> Text {
+pub fn gap_warning(from: Str, to: Str) -> Text {
   "partial-digest: there's a gap from {from} UTC, the newest remembered event, "
     + "to {to} UTC, the next one in the logs\n"
 }
@@ -126,32 +128,6 @@ test "a dry run writes one digest for each technician, and replaces the last dry
     for _ in 0..2 {
       expect dry_run("day.log") == CommandResult { stdout: "wrote 2 digests to out.mbox\n" }
       expect saved_mails() == usual_digests
-    }
-  })
-}
-
-test "without a tie the order of the logs doesn't matter, and nor does giving one twice"
-    with scenarios {
-  with_tool(() => {
-    write_file("early.log", log_of(["07:00 N1 a 8/8 status", "07:00 N2 c 0/4 status"]))
-    expect dry_run("day.log early.log day.log").exit_code == 0
-    expect saved_mails() == usual_digests
-  })
-}
-
-test "of two events at the same time in different logs, the log that's given later decides"
-    with scenarios {
-  with_tool(() => {
-    write_file("a.log", log_of(["13:00 N2 c 3/4 lost 4"]))
-    write_file("b.log", "2027-01-06T14:00:00+01:00 N2 00:00:00:00:00:0c 4/4 status\n")
-    for logs in ["a.log b.log", "b.log a.log b.log", "a.log b.log day.log"] {
-      expect dry_run(logs).exit_code == 0
-      expect saved_mails()[1].1 == bos_digest
-    }
-
-    for logs in ["b.log a.log", "a.log b.log a.log", "day.log b.log a.log"] {
-      expect dry_run(logs).exit_code == 0
-      expect saved_mails()[1].1.ends_with("  00:00:00:00:00:0c  3/4  for 10h 00m  lost 4\n")
     }
   })
 }
@@ -196,92 +172,6 @@ test "a node that isn't in the roster is reported even if its only line is damag
       "partial-digest: node N9 is in the logs but not in the roster",
       "partial-digest: skipped 1 damaged line",
     ]
-  })
-}
-
-test "logs with no events stop the run, so nobody is told that all is well" with scenarios {
-  with_tool(() => {
-    write_file("east.log", "")
-    write_file("west.log", "# export of 2027-01-06\n\n")
-    since = checkpoint()
-    expect run_command("{usual} {each("", "--dry-run out.mbox")} east.log west.log")
-      == CommandResult {
-        exit_code: 2,
-        stderr: empty_log_warning("east.log")
-          + empty_log_warning("west.log")
-          + "partial-digest: the logs have no events\n",
-      }
-
-    expect read_file("out.mbox") is none and since.outgoing_calls("").is_empty()
-  })
-}
-
-test "an empty log among others is named, and the digests don't mention it" with scenarios {
-  with_tool(() => {
-    write_file("east.log", each("", "# export of 2027-01-06\n", " \r\n\n"))
-    expect dry_run(each("east.log day.log", "day.log east.log")) == CommandResult {
-      exit_code: 1,
-      stdout: "wrote 2 digests to out.mbox\n",
-      stderr: empty_log_warning("east.log"),
-    }
-
-    expect saved_mails() == usual_digests
-  })
-}
-
-test "a log that breaks off inside an event is reported, and names no channel" with scenarios {
-  with_tool(() => {
-    write_file("cut.log", log_line("08:00 N1 a 31/32 lost 1") + each("", "7", "7\r"))
-    expect dry_run("cut.log") == CommandResult {
-      exit_code: 1,
-      stdout: "wrote 2 digests to out.mbox\n",
-      stderr: cut_off_warning("cut.log"),
-    }
-
-    expect saved_mails()[0].1.lines()[1..4] == [
-      "",
-      "Node N1: 1 reduced, 0 offline, of 1 modem in the logs",
-      "  00:00:00:00:00:0a  31/32  for at least 15h 00m  lost 1 unnamed channel",
-    ]
-  })
-}
-
-test "a log may be cut off whatever its last line holds" with scenarios {
-  with_tool(() => {
-    write_file("cut.log", log_of(["07:00 N1 a 8/8 status"]) + each("# the e", " ", "\r"))
-    expect dry_run("cut.log day.log").stderr == cut_off_warning("cut.log")
-    expect saved_mails() == usual_digests
-
-    write_file("cut.log", log_line("08:00 N1 a 30/32 lost 17,"))
-    expect dry_run("cut.log") == CommandResult {
-      exit_code: 2,
-      stderr: "cut.log:1: skipped: expected an event such as status, lost 17,18 or restored 17\n"
-        + cut_off_warning("cut.log")
-        + "partial-digest: skipped 1 damaged line\n"
-        + "partial-digest: no line of the logs could be read\n",
-    }
-  })
-}
-
-test "wherever a log is cut, no wrong channel is named, and exit code 0 means a whole line"
-    with scenarios {
-  log = log_of(["08:00 N1 a 30/32 lost 17,28"])
-    + "# noon\r\n{log_line("13:00 N1 a 29/32 lost 19")}\r\n"
-    + log_of(["14:00 N1 a 30/32 restored 28"])
-  with_tool(() => {
-    for size in 1..=log.size {
-      write_file("cut.log", log[..size])
-      result = dry_run("cut.log")
-      is_whole = log[size - 1] == '\n'
-      expect (result.exit_code == 0) == is_whole
-      expect result.stderr.contains(cut_off_warning("cut.log")) == not is_whole
-      if result.exit_code == 2 { continue }
-
-      body = saved_mails()[0].1
-      lost = body.cut_text("  lost ").1?.cut('\n').0 else panic("not listed")
-      names = lost.cut_text(" and ").0.trim_prefix("2 of ").split(',').map(name => name.trim())
-      expect lost == "2 unnamed channels" or names.all(name => name is "17" | "19" | "28")
-    }
   })
 }
 
@@ -345,65 +235,6 @@ test "however the command is written, it serves each roster that it names, or is
   })
 }
 
-test "a log whose lines end in a lone CR isn't taken for a quiet day" with scenarios {
-  with_tool(() => {
-    write_file("cr.log", "# heading\r{log_line("08:00 N1 a 7/8 lost 1")}\r")
-    expect dry_run("cr.log").exit_code == 2
-    expect read_file("out.mbox") is none
-  })
-}
-
-test "a byte-order mark is ignored at the start of a log, and nowhere else" with scenarios {
-  with_tool(() => {
-    line = "\u{feff}{log_of(["08:00 N1 a 7/8 lost 1"])}"
-    write_file("marked.log", line)
-    expect dry_run("marked.log").exit_code == 0
-    write_file("marked.log", line + line)
-    expect dry_run("marked.log").stderr.starts_with("marked.log:2: skipped: expected a time")
-  })
-}
-
-type LineKind = event | comment | blank
-
-table Ending | text: Str {
-  lf         | "\n"
-  cr_lf      | "\r\n"
-  cr         | "\r"
-  lf_cr      | "\n\r"
-  cr_cr_lf   | "\r\r\n"
-}
-
-test "however its lines end, no event of a log is lost without a warning" (
-  lines: List<(LineKind, Ending)>,
-) with scenarios {
-  var log = "", event_count = 0
-  for index, (kind, ending) in lines {
-    match kind {
-      :event => {
-        log.add("2027-01-06T08:00:00Z N1 {index.hex(12)} 7/8 lost 1")
-        event_count += 1
-      }
-      :comment => log.add("# a comment")
-      :blank => {}
-    }
-
-    log.add(ending.text)
-  }
-
-  with_tool(() => {
-    write_file("mixed.log", log)
-    result = dry_run("mixed.log")
-    if result.stderr.contains(": skipped: ") {
-      expect result.exit_code != 0 and lines.any(line => line.1 is :cr)
-    } else if event_count == 0 {
-      expect result.exit_code == 2
-    } else {
-      expect result.exit_code == if log.ends_with("\n") { 0 } else { 1 }
-      expect saved_mails()[0].1.count("  7/8  ") == event_count
-    }
-  })
-}
-
 test "a dry run won't replace an input or someone's mail" with scenarios {
   with_tool(() => {
     write_file("inbox", "From ann@x.example Wed Jan  6 08:00:00 2027\n\nHello\n")
@@ -451,18 +282,6 @@ test "a relay that's down or can't be trusted gets nothing, and everyone is name
     expect result.stderr.lines().map(line => "{line.split(':').get(1) else ""}")
       == [" not sent to ann@x.example", " not sent to bo@x.example"]
     expect since.outgoing_calls("").is_empty()
-  })
-}
-
-test "empty and cut-off logs are reported before any mail, and a failed mail outranks them"
-    with scenarios {
-  with_tool(() => {
-    write_file("east.log", "")
-    write_file("cut.log", log_line("08:00 N1 a 31/32 lost 1"))
-    set_peer("relay", :down)
-    result = run_command("{usual} east.log cut.log")
-    expect result.exit_code == 3
-    expect result.stderr.starts_with(empty_log_warning("east.log") + cut_off_warning("cut.log"))
   })
 }
 
@@ -658,21 +477,6 @@ test "the state file can't be the mailbox, even if neither exists yet" with scen
     name = each("out.mbox", "./out.mbox")
     expect dry_run("--state {name} day.log") == refusal("the state file {name} is also the mailbox")
     expect read_file_bytes("out.mbox") == before
-  })
-}
-
-test "the logs need a usable event whatever is remembered, and an ignored one will do"
-    with scenarios {
-  with_tool(() => {
-    write_file("plant.state", state_after(["08:00 N1 a 7/8 lost 1"]))
-    write_file("more.log", "")
-    expect dry_run("--state plant.state more.log") == CommandResult {
-      exit_code: 2,
-      stderr: empty_log_warning("more.log") + "partial-digest: the logs have no events\n",
-    }
-
-    write_file("more.log", log_of(["07:00 N1 a 8/8 status"]))
-    expect dry_run("--state plant.state more.log").exit_code == 0
   })
 }
 
@@ -1230,84 +1034,6 @@ test "after a relay was down, the summary is named as missed, and can be sent by
     expect again.exit_code == 1 and again.stdout == "sent summary to sue@x.example\n"
     expect sent_letters(since).map(letter => "{letter.body.lines()[2]}")
       == ["Node N1: 1 reduced, 1 offline, of 2 modems in the logs (not in the roster)"]
-  })
-}
-
-test "an old log that's given again isn't mailed as today's all-clear" with scenarios {
-  with_tool(() => {
-    write_file("roster.csv", "node,email\nN1,ann@x.example\n")
-    write_file("dec01.log", "2026-12-01T08:00:00Z N1 00:1a:2b:00:00:01 32/32 status\n")
-    expect dry_run("{to_sue} dec01.log") == CommandResult {
-      exit_code: 1,
-      stdout: "wrote 1 digest and 1 summary to out.mbox\n",
-      stderr: "partial-digest: the logs are stale, since the newest event is from 2026-12-01 08:00 UTC\n",
-    }
-
-    for mail in saved_letters() {
-      expect mail.body.lines()[..3] == [
-        "Modems on reduced bonding at 2027-01-06 23:00 UTC",
-        "This may be out of date, because the newest event is from 2026-12-01 08:00 UTC.",
-        "",
-      ]
-    }
-  })
-}
-
-test "a missed night is reported, and its log can be given to the next run" with scenarios {
-  with_tool(() => {
-    write_file("roster.csv", "node,email\nN1,ann@x.example\n")
-    write_file("jan04.log", "2027-01-04T22:00:00Z N1 00:1a:2b:00:00:01 31/32 lost 17\n")
-    write_file(
-      "jan05.log",
-      """
-        2027-01-05T08:00:00Z N1 00:1a:2b:00:00:01 32/32 restored 17
-        2027-01-05T09:00:00Z N1 00:1a:2b:00:00:03 31/32 lost 4
-
-        """,
-    )
-    write_file("jan06.log", "2027-01-06T08:00:00Z N1 00:1a:2b:00:00:02 32/32 status\n")
-    write_file("jan07.log", "2027-01-07T08:00:00Z N1 00:1a:2b:00:00:04 31/32 lost 9\n")
-    wrote = "wrote 1 digest to out.mbox\n"
-    expect dry_run("{saving} jan04.log", now: "2027-01-04T23:00:00Z") == CommandResult {
-      exit_code: 1,
-      stdout: "saved 1 modem (1 reduced, 0 offline) to plant.state\n{wrote}",
-      stderr: afresh_warning,
-    }
-
-    // A log that's already remembered doesn't hide the gap.
-    expect dry_run("{saving} jan04.log jan06.log") == CommandResult {
-      exit_code: 1,
-      stdout: "saved 2 modems (1 reduced, 0 offline) to plant.state\n{wrote}",
-      stderr: gap_warning("2027-01-04 22:00", "2027-01-06 08:00"),
-    }
-
-    expect saved_mails()[0].1.lines()[1] == ""
-
-    // The next event is exactly 24 hours after the newest remembered one.
-    expect dry_run("{saving} jan05.log jan07.log", now: "2027-01-07T23:00:00Z")
-      == CommandResult { stdout: "saved 4 modems (2 reduced, 0 offline) to plant.state\n{wrote}" }
-    expect saved_mails()[0].1.lines()[3..] == [
-      "  00:1a:2b:00:00:03  31/32  for 2d 14h  lost 4  last seen 2027-01-05",
-      "  00:1a:2b:00:00:04  31/32  for 15h 00m  lost 9",
-    ]
-  })
-}
-
-test "stale logs and a gap are reported before any mail, and a failed mail outranks them"
-    with scenarios {
-  with_tool(() => {
-    write_file("jan01.log", "2027-01-01T08:00:00Z N1 00:1a:2b:00:00:01 31/32 lost 17\n")
-    write_file("jan03.log", "2027-01-03T08:00:00Z N1 00:1a:2b:00:00:02 31/32 lost 17\n")
-    expect dry_run("{saving} jan01.log", now: "2027-01-01T23:00:00Z").stderr == afresh_warning
-    set_peer("relay", :down)
-    result = send_with_state("jan03.log")
-    expect result.exit_code == 3
-    expect result.stdout == "saved 2 modems (2 reduced, 0 offline) to plant.state\n"
-    expect result.stderr.starts_with(
-      "partial-digest: the logs are stale, since the newest event is from 2027-01-03 08:00 UTC\n"
-        + gap_warning("2027-01-01 08:00", "2027-01-03 08:00")
-        + "partial-digest: not sent to ann@x.example: "
-    )
   })
 }
 
