@@ -102,7 +102,7 @@ fn sent_letters(since: Checkpoint) -> List<Letter> {
 
 pub fn state_after(lines: [Str]) -> List<u8> { encode_state(replay(events_of(lines)).values()) }
 
-fn refusal(message: Str) -> CommandResult {
+pub fn refusal(message: Str) -> CommandResult {
   CommandResult { exit_code: 2, stderr: "partial-digest: {message}\n" }
 }
 
@@ -128,109 +128,6 @@ test "a dry run writes one digest for each technician, and replaces the last dry
     for _ in 0..2 {
       expect dry_run("day.log") == CommandResult { stdout: "wrote 2 digests to out.mbox\n" }
       expect saved_mails() == usual_digests
-    }
-  })
-}
-
-test "a spreadsheet's roster is served, with one mail for each address whatever its case"
-    with scenarios {
-  with_tool(() => {
-    write_file(
-      "roster.csv",
-      "\u{feff}Name, Email ,Node\r\n\"Lee, Ann\",ann@x.example,N1\r\n"
-        + "Ann,ANN@X.example,N2\r\nBo,bo@x.example,N2\r\n",
-    )
-    write_file("day.log", log_of(["08:00 N1 a 31/32 lost 17", "09:00 N2 b 0/32 status"]))
-    expect dry_run("day.log") == CommandResult { stdout: "wrote 2 digests to out.mbox\n" }
-    expect saved_letters().map(letter => (letter.to, letter.body.count("Node ")))
-      == [("ann@x.example", 2), ("bo@x.example", 1)]
-
-    result = dry_run("--supervisor BO@x.example day.log")
-    expect result.exit_code == 1 and result.stdout == "wrote 2 digests to out.mbox\n"
-    expect result.stderr.starts_with("partial-digest: the summary is left out, ")
-  })
-}
-
-test "a node that isn't in the roster is reported once, and is in nobody's digest" with scenarios {
-  with_tool(() => {
-    write_file("more.log", log_of(["08:00 N9 d 7/8 lost 1", "08:00 N9 e 7/8 lost 1"]))
-    expect dry_run("day.log more.log") == CommandResult {
-      exit_code: 1,
-      stdout: "wrote 2 digests to out.mbox\n",
-      stderr: "partial-digest: node N9 is in the logs but not in the roster\n",
-    }
-
-    expect saved_mails() == usual_digests
-  })
-}
-
-test "a node that isn't in the roster is reported even if its only line is damaged" with scenarios {
-  with_tool(() => {
-    write_file("more.log", log_of(["08:00 N9 d 7/8 rebooted"]))
-    expect dry_run("day.log more.log").stderr.lines() == [
-      "more.log:1: skipped: expected an event such as status, lost 17,18 or restored 17",
-      "partial-digest: node N9 is in the logs but not in the roster",
-      "partial-digest: skipped 1 damaged line",
-    ]
-  })
-}
-
-test "input that can't be used stops the run before any digest" with scenarios {
-  with_tool(() => {
-    expect dry_run("").exit_code == 2
-    expect dry_run("day.log gone.log") == refusal("gone.log: no such file or folder")
-    expect run_command("--roster roster.csv --from noc --dry-run out.mbox day.log")
-      == refusal("--from has to be an email address")
-
-    wrong_file = dry_run("roster.csv")
-    expect wrong_file.exit_code == 2
-    expect wrong_file.stderr.ends_with("partial-digest: no line of the logs could be read\n")
-
-    write_file("roster.csv", "node,email\nN1,ann@x.example\nN2,bo\n")
-    expect dry_run("day.log") == refusal("roster.csv: line 3: expected one email address")
-    expect read_file("out.mbox") is none
-  })
-}
-
-test "a second roster is refused, so the first one's technicians aren't dropped" with scenarios {
-  with_tool(() => {
-    write_file("other.csv", "node,email\nN1,cy@x.example\nN2,cy@x.example\n")
-    since = checkpoint()
-    again = each("--roster other.csv", "--roster=other.csv", "--roster roster.csv")
-    result = run_command("{usual} {each("", "--dry-run out.mbox")} day.log {again}")
-    expect result.exit_code == 2 and result.stdout == ""
-    expect result.stderr.starts_with("partial-digest: --roster ")
-    expect read_file("out.mbox") is none and since.outgoing_calls("").is_empty()
-  })
-}
-
-table Argument  | words: Str         | technician: Str? = none {
-  spaced_roster | "--roster ann.csv" | "ann@x.example"
-  joined_roster | "--roster=bo.csv"  | "bo@x.example"
-  sender        | "--from=--roster@x.example"
-  now           | "--now 2027-01-06T23:00:00Z"
-  mailbox       | "--dry-run out.mbox"
-  log           | "day.log"
-}
-
-test "however the command is written, it serves each roster that it names, or is refused" (
-  arguments: List<Argument>,
-) with scenarios {
-  technicians = arguments.filter_map(argument => argument.technician)
-  with_tool(() => {
-    for name in ["ann", "bo"] {
-      write_file("{name}.csv", "node,email\nN1,{name}@x.example\nN2,{name}@x.example\n")
-    }
-
-    // After "--", this is a log's name. Only --roster is refused if it's repeated.
-    write_file("--roster", log_of(["08:00 N1 a 7/8 lost 1"]))
-    words = arguments.map(argument => argument.words).join(" ")
-    others = "--from noc@x.example --now 2027-01-06T23:00:00Z --dry-run out.mbox"
-    result = run_command("{others} {words} -- --roster")
-    if technicians.size == 1 {
-      expect result.exit_code == 0 and saved_letters()[0].to == technicians[0]
-    } else {
-      expect result.exit_code == 2 and result.stderr.starts_with("partial-digest: --roster ")
     }
   })
 }
@@ -340,24 +237,6 @@ test "a run that's stopped while it sends has reported every mail but the one in
     expect sent_letters(since) == letters[..=confirmed]
     expect process.stdout() == letters[..confirmed].map(letter => "sent to {letter.to}\n").join("")
     expect process.stderr() == "partial-digest: node N2 is in the logs but not in the roster\n"
-  })
-}
-
-test "settings that can't be used stop the run before any mail" with scenarios {
-  with_tool(() => {
-    since = checkpoint()
-    for relay in ["", "log", "relay.example"] {
-      expect run_command("SMTP={relay} {usual} day.log")
-        == refusal("set SMTP to the relay's HOST:PORT, or use --dry-run")
-    }
-
-    expect run_command("SMTP=relay.example:25 {usual} --no-tls day.log")
-      == refusal("--no-tls is only for a relay on this machine")
-    expect run_command("SMTP_LOGIN=a:b@localhost {usual} --no-tls day.log")
-      == refusal("--no-tls can't be used with SMTP_LOGIN")
-    expect run_command("SMTP_LOGIN=secret {usual} day.log")
-      == refusal("mail: SMTP_LOGIN has to be in the form user:password@HOST")
-    expect since.outgoing_calls("").is_empty()
   })
 }
 
@@ -480,32 +359,6 @@ test "the state file can't be the mailbox, even if neither exists yet" with scen
   })
 }
 
-test "a node that isn't in the roster is reported while a remembered modem on it is reduced"
-    with scenarios {
-  with_tool(() => {
-    write_file("plant.state", state_after([
-      "08:00 N5 5 7/8 lost 1",
-      "08:00 N6 6 7/8 lost 1",
-      "08:00 N7 7 7/8 lost 1",
-      "08:00 N8 8 0/8 status",
-      "08:00 N9 9 8/8 status",
-    ]))
-
-    // One modem is still reduced, one has moved to a rostered node, and one line is ignored.
-    write_file("more.log", log_of([
-      "09:00 N6 6 7/8 status",
-      "09:00 N1 7 7/8 status",
-      "07:00 N4 9 8/8 status",
-    ]))
-    result = dry_run("--state plant.state more.log")
-    expect result.exit_code == 1
-    expect result.stderr
-      == ["N4", "N5", "N6"]
-        .map(node => "partial-digest: node {node} is in the logs but not in the roster\n")
-        .join("")
-  })
-}
-
 test "a sending run saves the state before its first mail, and the next run goes on from it"
     with scenarios {
   with_tool(() => {
@@ -572,17 +425,6 @@ test "a run whose settings or inputs are refused saves nothing" with scenarios {
       expect result.exit_code == 2 and result.stdout == ""
       expect read_file_bytes("plant.state") == before
     }
-  })
-}
-
-test "--save needs both --state and --dry-run" with scenarios {
-  with_tool(() => {
-    since = checkpoint()
-    other = each("", "--state plant.state", "--dry-run out.mbox")
-    result = run_command("{usual} --save {other} day.log")
-    expect result == refusal("--save needs both --state and --dry-run (see --help)")
-    expect read_file_bytes("plant.state") is none and read_file("out.mbox") is none
-    expect since.outgoing_calls("").is_empty()
   })
 }
 
@@ -963,26 +805,6 @@ test "the summary has remembered modems, and a refused night adds none" with sce
       "Node N1: 1 reduced, 0 offline, of 2 modems in the logs",
       "Node N2: 1 reduced, 1 offline, of 3 modems in the logs",
     ]
-  })
-}
-
-test "a malformed or repeated --supervisor stops the run before anything is saved or sent"
-    with scenarios {
-  with_tool(() => {
-    since = checkpoint()
-    mode = each("", "--save --dry-run out.mbox")
-    for value in ["", "sue", "sue@x.example,vic@x.example", "<sue@x.example>"] {
-      expect send_with_state("{mode} --supervisor={value} day.log")
-        == refusal("--supervisor has to be an email address")
-    }
-
-    for again in [to_sue, "--supervisor=vic@x.example"] {
-      expect send_with_state("{mode} {to_sue} day.log {again}")
-        == refusal("--supervisor can be given only once")
-    }
-
-    expect read_file_bytes("plant.state") is none and read_file("out.mbox") is none
-    expect since.outgoing_calls("").is_empty()
   })
 }
 
