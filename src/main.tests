@@ -6,8 +6,7 @@ import extra/mbox
 import extra/mime
 import server/scenarios {
   Checkpoint, CommandResult, check_all_or_nothing, check_concurrent, checkpoint, mail_relay_address,
-  main_host, read_file, read_file_bytes, run_command, set_certificate_problem, set_peer,
-  start_command, wait, write_file,
+  main_host, read_file, read_file_bytes, run_command, set_peer, wait, write_file,
 }
 import ./model { Day, Letter, Memory, Sightings, busy_day, quiet_day }
 import ./modems { replay }
@@ -63,7 +62,7 @@ pub fn dry_run(arguments: Str, now: Str = usual_time, roster: Str = "roster.csv"
   run_command("--roster {roster} --from noc@x.example --now {now} --dry-run out.mbox {arguments}")
 }
 
-fn send() -> CommandResult { run_command("{usual} day.log") }
+pub fn send() -> CommandResult { run_command("{usual} day.log") }
 
 pub fn send_with_state(logs: Str) -> CommandResult {
   run_command("{usual} --state plant.state {logs}")
@@ -87,12 +86,12 @@ pub fn saved_mails() -> List<(Text, Text)> {
   saved_letters().map(letter => (letter.to, letter.body))
 }
 
-fn bodies_for(since: Checkpoint, address: Str) -> List<Text> {
+pub fn bodies_for(since: Checkpoint, address: Str) -> List<Text> {
   since.outgoing_calls("MAIL {address}").map(call => call.body.replace("\r\n", "\n"))
 }
 
 // Returns the mails that the relay has had, each with the recipient on its envelope.
-fn sent_letters(since: Checkpoint) -> List<Letter> {
+pub fn sent_letters(since: Checkpoint) -> List<Letter> {
   since.outgoing_calls("").map(call => {
     ["MAIL", to, "from", "noc@x.example"] =
       call.text.lines()[0].words().list() else panic("not one recipient")
@@ -132,26 +131,6 @@ test "a dry run writes one digest for each technician, and replaces the last dry
   })
 }
 
-test "a dry run won't replace an input or someone's mail" with scenarios {
-  with_tool(() => {
-    write_file("inbox", "From ann@x.example Wed Jan  6 08:00:00 2027\n\nHello\n")
-    name = each("day.log", "roster.csv", "inbox")
-    before = read_file(name)
-    expect run_command("{usual} --dry-run {name} day.log")
-      == refusal("{name} exists, and isn't an earlier dry run's mailbox, or has other mail too")
-    expect read_file(name) == before
-  })
-}
-
-test "a mailbox that can't be written is a failure" with scenarios {
-  with_tool(() => {
-    expect run_command("{usual} --dry-run gone/out.mbox day.log") == CommandResult {
-      exit_code: 3,
-      stderr: "partial-digest: the mailbox wasn't written: gone/out.mbox: no such file or folder\n",
-    }
-  })
-}
-
 test "a run mails each technician their digest, and a dry run mails nobody" with scenarios {
   with_tool(() => {
     since = checkpoint()
@@ -162,81 +141,6 @@ test "a run mails each technician their digest, and a dry run mails nobody" with
     expect since.outgoing_calls("").size == 2
     expect bodies_for(since, "ann@x.example") == [anns_digest]
     expect bodies_for(since, "bo@x.example") == [bos_digest]
-  })
-}
-
-test "a relay that's down or can't be trusted gets nothing, and everyone is named" with scenarios {
-  with_tool(() => {
-    since = checkpoint()
-    if each(true, false) {
-      set_peer("relay", :down)
-    } else {
-      set_certificate_problem("relay", :wrong_host)
-    }
-
-    result = send()
-    expect result.exit_code == 3 and result.stdout == ""
-    expect result.stderr.lines().map(line => "{line.split(':').get(1) else ""}")
-      == [" not sent to ann@x.example", " not sent to bo@x.example"]
-    expect since.outgoing_calls("").is_empty()
-  })
-}
-
-test "a mail that the relay doesn't confirm isn't sent again" with scenarios {
-  with_tool(() => {
-    since = checkpoint()
-    set_peer("relay", each(:drop, :stall))
-    result = send()
-    expect result.exit_code == 3 and result.stdout == ""
-    expect result.stderr.count("may or may not have been sent") == 2
-    expect bodies_for(since, "ann@x.example").size == 1
-    expect bodies_for(since, "bo@x.example").size == 1
-  })
-}
-
-test "whatever fails, nobody gets two mails, and a mail that's reported has arrived"
-    with scenarios {
-  with_tool(() => {
-    since = checkpoint()
-    has_summary = each(false, true)
-    result = simulate(() => run_command("{usual} {if has_summary { to_sue } else { "" }} day.log"))
-    wait(1h)
-    var addresses: List<Text> = ["ann@x.example", "bo@x.example"]
-    if has_summary { addresses.push("sue@x.example") }
-    for address in addresses {
-      copies = bodies_for(since, address).size
-      expect copies <= 1
-      if result.exit_code == 0 or result.stdout.contains(" to {address}") { expect copies == 1 }
-      if result.stderr.contains("not sent to {address}") { expect copies == 0 }
-
-      // The engineer can tell whom a second run has to mail.
-      if result.exit_code == 3 {
-        expect (result.stdout + result.stderr).count("to {address}") == 1
-      }
-    }
-  })
-}
-
-test "a run that's stopped while it sends has reported every mail but the one in progress"
-    with scenarios {
-  with_tool(() => {
-    write_file("roster.csv", "node,email\nN1,ann@x.example\nN1,bo@x.example\nN1,cy@x.example\n")
-    expect dry_run("day.log").exit_code == 1
-    letters = saved_letters()
-
-    // The relay takes a second to confirm each mail, and the signal comes while it holds one.
-    set_peer("relay", :slow(1s))
-    confirmed = each(0..3)
-    since = checkpoint()
-    process = start_command("{usual} day.log")
-    wait(1s * confirmed + 500ms)
-    process.signal(each(:kill, :term, :int))
-    wait(1h)
-
-    expect process.exit_code() is some(code) and code > 128
-    expect sent_letters(since) == letters[..=confirmed]
-    expect process.stdout() == letters[..confirmed].map(letter => "sent to {letter.to}\n").join("")
-    expect process.stderr() == "partial-digest: node N2 is in the logs but not in the roster\n"
   })
 }
 
@@ -270,25 +174,6 @@ test "what's written, sent and reported matches a plain model" (day: Day) with s
 
 test "it matches on a busy day too" (seed: u32) with scenarios {
   check_against_model(busy_day(seed))
-}
-
-test "whatever fails, a dry run's mailbox is whole or isn't there" with scenarios {
-  with_tool(() => {
-    result = simulate(() => dry_run("day.log"))
-    if result.exit_code == 0 or read_file("out.mbox") is not none {
-      expect saved_mails() == usual_digests
-    }
-
-    expect dry_run("day.log").exit_code == 0
-  })
-}
-
-test "two dry runs at once don't mix their mails" with scenarios {
-  with_tool(() => {
-    results = simulate(only: [], () => tasks.map_index(2, _ => dry_run("day.log")))
-    expect results.all(result => result.exit_code == 0)
-    expect saved_mails() == usual_digests
-  })
 }
 
 test "a dry run lists and counts remembered modems, and leaves their file alone" with scenarios {
@@ -856,41 +741,5 @@ test "after a relay was down, the summary is named as missed, and can be sent by
     expect again.exit_code == 1 and again.stdout == "sent summary to sue@x.example\n"
     expect sent_letters(since).map(letter => "{letter.body.lines()[2]}")
       == ["Node N1: 1 reduced, 1 offline, of 2 modems in the logs (not in the roster)"]
-  })
-}
-
-const dry_runs_mail = """
-  From dry-run Tue Jan  5 23:00:00 2027
-  Date: Tue, 05 Jan 2027 23:00:00 +0000
-  From: noc@x.example
-  To: ann@x.example
-  Subject: Partial service 2027-01-05: 0 modems on reduced bonding
-
-  Modems on reduced bonding at 2027-01-05 23:00 UTC
-
-  Node N1: 0 reduced, 0 offline, of 1 modem in the logs
-
-
-  """
-
-const sues_mail = """
-  Date: Wed, 06 Jan 2027 10:00:00 +0000
-  From: sue@x.example
-  To: noc@x.example
-  Subject: Work on N1
-
-  The amplifier is to be replaced on Friday.
-
-
-  """
-
-test "a dry run won't replace mail that was added to an earlier dry run's" with scenarios {
-  with_tool(() => {
-    mailbox = "{dry_runs_mail}From sue@x.example Wed Jan  6 10:00:00 2027\n{sues_mail}"
-    write_file("out.mbox", mailbox)
-    result = dry_run("{saving} day.log")
-    expect result.exit_code == 2 and result.stdout == ""
-    expect result.stderr.starts_with("{afresh_warning}partial-digest: out.mbox exists, and ")
-    expect read_file("out.mbox") == mailbox and read_file_bytes("plant.state") is none
   })
 }
