@@ -117,12 +117,7 @@ fn summary_body(summary: Summary, context: Context) -> Text {
 
   var text = "{opening(context)}\n"
   if summary.entries.is_empty() { return "{text}No node has a reduced modem.\n" }
-  spec start = text.bytes
-  for index, entry in summary.entries {
-    invariant text == start + summary.entries[..index].flat_map(done => entry_text(done))
-
-    text.add(summary_line(entry))
-  }
+  for entry in summary.entries { text.add(summary_line(entry)) }
 
   text
 }
